@@ -1,0 +1,3 @@
+# Slide Rule Scale Maker
+
+`sliderule` graduates slide rule scales. `sliderule scales` lists them.

@@ -1,0 +1,46 @@
+// The scales that a rule can carry, and where a value belongs on each.
+
+// A number on a scale. It's exact, so adding up steps never drifts.
+pub type Value = Decimal(9)
+
+// Distances along a scale are counted in billionths of its length, whatever its size and shape.
+pub const full_length = 1_000_000_000
+pub type Offset = Int where 0 <= it <= full_length
+
+// The way that values are spread along a scale.
+pub type Curve = number | square | cube | logarithm
+
+// An inverted scale is the mirror image of its curve, so its values rise from right to left.
+pub table Scale | curve: Curve | is_inverted: Bool | formula: Str | purpose: Str {
+  c             | :number      | false             | "x"          | "multiplies and divides, with D"
+  d             | :number      | false             | "x"          | "the scale that the others are read against"
+  ci            | :number      | true              | "1/x"        | "reciprocals of C"
+  di            | :number      | true              | "1/x"        | "reciprocals of D"
+  a             | :square      | false             | "x²"         | "squares of D"
+  b             | :square      | false             | "x²"         | "squares of C"
+  k             | :cube        | false             | "x³"         | "cubes"
+  l             | :logarithm   | false             | "log x"      | "logarithms to base 10"
+}
+
+// The name that's printed on a rule, such as CI.
+pub fn Scale.title(self) -> Text { @name.upper_ascii() }
+
+// How far along the curve a number is. It's between 0 and 1 if the number is on the scale.
+fn Curve.fraction(self, number: F64) -> F64 {
+  match self {
+    :number => number.log10()
+    :square => number.log10() / 2.0
+    :cube => number.log10() / 3.0
+    :logarithm => number
+  }
+}
+
+// The distance of a value from the low end of the curve, or none if it's off the scale.
+pub fn Curve.offset(self, value: Value) -> Offset? {
+  (@fraction(F64(value)) * F64(full_length)).round().to_int(0, full_length)
+}
+
+// Turns a distance from the low end into a distance from the starting mark.
+pub fn Scale.place(self, offset: Offset) -> Offset {
+  if @is_inverted { full_length - offset } else { offset }
+}
