@@ -44,3 +44,17 @@ pub fn Curve.offset(self, value: Value) -> Offset? {
 pub fn Scale.place(self, offset: Offset) -> Offset {
   if @is_inverted { full_length - offset } else { offset }
 }
+
+// The round numbers at which a stretch may begin or end, in rising order.
+pub fn Curve.round_numbers(self) -> List<Value> {
+  match self {
+    :number => run(1, 10, 1)
+    :square => run(1, 9, 1) + run(10, 100, 10)
+    :cube => run(1, 9, 1) + run(10, 90, 10) + run(100, 1000, 100)
+    :logarithm => run(0, 1, 0.1)
+  }
+}
+
+fn run(first: Value, last: Value, step: Value) -> List<Value> {
+  List.filled_by((last - first).units / step.units + 1, i => first + step * i)
+}

@@ -1,0 +1,102 @@
+// Graduates a whole scale: its stretches, end to end, and the ticks that they add up to.
+import ./breaks
+import ./scales { Curve, Offset, Value }
+import ./stretches { Gap, Stretch, is_finest, respects_gap }
+
+pub data Tick { value: Value, offset: Offset }
+
+// Both lists are in rising order of value.
+pub data Graduation { stretches: List<Stretch>, ticks: List<Tick> }
+
+// Each stretch begins where the one before it ends.
+pub spec fn are_joined(chain: [Stretch]) -> Bool {
+  every i in 1..chain.size { chain[i - 1].high == chain[i].low }
+}
+
+// No value has two ticks, and no two ticks are closer than the gap, be they neighbors or not.
+pub spec fn are_distinct_and_clear(gap: Gap, ticks: [Tick]) -> Bool {
+  every j in 0..ticks.size {
+    every i in 0..j {
+      ticks[i].value < ticks[j].value and ticks[j].offset - ticks[i].offset >= gap
+    }
+  }
+}
+
+pub spec fn are_in_place(curve: Curve, ticks: [Tick]) -> Bool {
+  every tick in ticks { curve.offset(tick.value) == tick.offset }
+}
+
+// Returns none if the gap is too wide for the scale.
+pub fn graduate(curve: Curve, gap: Gap) -> Graduation? {
+  claim if result is some(graduation) {
+    graduation.stretches.size > 0
+      and are_joined(graduation.stretches)
+      and every stretch in graduation.stretches { is_finest(curve, gap, stretch) }
+  }
+
+  claim if result is some(graduation) {
+    are_distinct_and_clear(gap, graduation.ticks) and are_in_place(curve, graduation.ticks)
+  }
+
+  chain = subdivide(curve, gap, try breaks.choose(curve, gap))
+  Graduation { stretches: chain, ticks: ticks_of(curve, gap, chain) }
+}
+
+fn subdivide(curve: Curve, gap: Gap, ends: [Value]) -> List<Stretch> {
+  require ends.size > 1
+  claim result.size > 0 and are_joined(result)
+  claim every stretch in result { is_finest(curve, gap, stretch) }
+
+  var chain = List<Stretch>()
+  for i in 1..ends.size {
+    invariant chain.size == i - 1 and are_joined(chain)
+    invariant if i > 1 { chain[i - 2].high == ends[i - 1] }
+    invariant every stretch in chain { is_finest(curve, gap, stretch) }
+
+    stretch = stretches.finest(curve, gap, ends[i - 1], ends[i])
+      else panic("the breaks were chosen so that each stretch has a subdivision")
+    chain.push(stretch)
+  }
+
+  chain
+}
+
+fn tick_at(curve: Curve, value: Value) -> Tick {
+  Tick { value, offset: curve.offset(value) else panic("a stretch lies on its scale") }
+}
+
+fn ticks_of(curve: Curve, gap: Gap, chain: [Stretch]) -> List<Tick> {
+  proved require chain.size > 0 and are_joined(chain)
+  proved require every stretch in chain {
+    respects_gap(curve, gap, stretch.low, stretch.high, stretch.step)
+  }
+
+  claim are_distinct_and_clear(gap, result) and are_in_place(curve, result)
+
+  var ticks: List<Tick> = [tick_at(curve, chain[0].low)]
+  for at, stretch in chain {
+    invariant are_distinct_and_clear(gap, ticks) and are_in_place(curve, ticks)
+    invariant ticks.size > 0
+    invariant ticks[ticks.size - 1].value == if at == 0 { chain[0].low } else { chain[at - 1].high }
+
+    add_ticks(curve, gap, stretch, edit ticks)
+  }
+
+  ticks
+}
+
+// The stretch's first tick is already there, as the last one of the stretch before it.
+fn add_ticks(curve: Curve, gap: Gap, stretch: Stretch, edit ticks: List<Tick>) {
+  proved require respects_gap(curve, gap, stretch.low, stretch.high, stretch.step)
+  proved require ticks.size > 0 and ticks[ticks.size - 1].value == stretch.low
+  proved require are_distinct_and_clear(gap, ticks) and are_in_place(curve, ticks)
+  claim ticks.size > 0 and ticks[ticks.size - 1].value == stretch.high
+  claim are_distinct_and_clear(gap, ticks) and are_in_place(curve, ticks)
+
+  for i in 0..stretch.divisions() {
+    invariant ticks.size > 0 and ticks[ticks.size - 1].value == stretch.low + stretch.step * i
+    invariant are_distinct_and_clear(gap, ticks) and are_in_place(curve, ticks)
+
+    ticks.push(tick_at(curve, stretch.low + stretch.step * (i + 1)))
+  }
+}

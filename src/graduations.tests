@@ -1,0 +1,58 @@
+import ./scales { full_length }
+
+// From 0.5 mm in 2.5 m to 2 mm in 100 mm.
+type UsualGap = Int where 200_000 <= it <= 20_000_000
+
+fn graduated(curve: Curve, gap: Gap) -> Graduation {
+  graduate(curve, gap) else panic("the gap is narrow enough")
+}
+
+// Each stretch as its low end, its high end and its step.
+fn pattern(curve: Curve, gap: Gap) -> List<(Value, Value, Value)> {
+  graduated(curve, gap).stretches.map(stretch => (stretch.low, stretch.high, stretch.step))
+}
+
+test "a 250 mm C scale breaks at 2 and 4, as a classic ten-inch rule does" {
+  expect pattern(:number, 2_000_000) == [(1, 2, 0.01), (2, 4, 0.02), (4, 10, 0.05)]
+  expect graduated(:number, 2_000_000).ticks.size == 321
+}
+
+test "an evenly spaced scale is one stretch" {
+  expect pattern(:logarithm, 2_000_000) == [(0, 1, 0.002)]
+}
+
+test "where even the round numbers crowd, some of them go without a tick" {
+  values = graduated(:number, 90_000_000).ticks.map(tick => tick.value)
+  expect values == [1, 1.5, 2, 3, 4, 6, 8, 10]
+}
+
+test "a gap that's longer than the scale leaves it without a graduation" {
+  expect graduate(each(Curve.all), full_length + 1) is none
+}
+
+test "the ticks are those of the stretches, with each shared end counted once" (
+  curve: Curve,
+  gap: UsualGap,
+) {
+  graduation = graduated(curve, gap)
+  var expected = Set<Value>()
+  for stretch in graduation.stretches {
+    var value = stretch.low
+    while value <= stretch.high {
+      expected.add(value)
+      value += stretch.step
+    }
+  }
+
+  expect graduation.ticks.map(tick => tick.value) == expected.keys()
+}
+
+test "the pattern really changes at each break" (curve: Curve, gap: UsualGap) {
+  chain = graduated(curve, gap).stretches
+  for i in 1..chain.size { expect chain[i - 1].step != chain[i].step }
+}
+
+test "the ticks run from the starting mark to the end mark" (curve: Curve, gap: UsualGap) {
+  ticks = graduated(curve, gap).ticks
+  expect ticks.first()?.offset == 0 and ticks.last()?.offset == full_length
+}
