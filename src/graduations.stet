@@ -1,6 +1,7 @@
 // Graduates a whole scale: its stretches, end to end, and the ticks that they add up to.
 import ./breaks
-import ./scales { Curve, Offset, Value }
+import ./refusals { Refusal }
+import ./scales { Curve, Offset, Scale, Value }
 import ./stretches { Gap, Stretch, is_finest, respects_gap }
 
 pub data Tick { value: Value, offset: Offset }
@@ -40,6 +41,10 @@ pub fn graduate(curve: Curve, gap: Gap) -> Graduation? {
 
   chain = subdivide(curve, gap, try breaks.choose(curve, gap))
   Graduation { stretches: chain, ticks: ticks_of(curve, gap, chain) }
+}
+
+pub fn of_scale(scale: Scale, gap: Gap) -> Graduation {
+  graduate(scale.curve, gap) else fail Refusal.too_crowded(scale)
 }
 
 fn subdivide(curve: Curve, gap: Gap, ends: [Value]) -> List<Stretch> {

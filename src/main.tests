@@ -14,3 +14,42 @@ test "scales lists each scale with its formula" with scenarios {
 test "an unknown command is refused" with scenarios {
   with_tool(() => { expect run_command("abacus").exit_code == 2 })
 }
+
+test "stretches lists a scale's pattern" with scenarios {
+  with_tool(() => {
+    expect run_command("stretches C").stdout == """
+      from        to          step        divisions
+      1           2           0.01        100
+      2           4           0.02        100
+      4           10          0.05        120
+
+      """
+    expect run_command("stretches l --length 100 --gap 1").stdout.ends_with("0.01        100\n")
+  })
+}
+
+test "ticks measures from the starting mark, which is the high end of an inverted scale"
+    with scenarios {
+  with_tool(() => {
+    expect run_command("ticks D").stdout.contains("\n1.99        74.713\n2           75.257\n2.02 ")
+    expect run_command("ticks CI").stdout.ends_with("\n10          0.000\n")
+  })
+}
+
+// What the command says when it refuses a command line.
+fn refusal_of(arguments: Str) -> Text {
+  result = run_command(arguments)
+  expect result.exit_code == 2 and result.stdout == ""
+  result.stderr
+}
+
+test "a scale that's unknown, or a size that's out of range, is refused" with scenarios {
+  with_tool(() => {
+    expect refusal_of("ticks Q").contains("has to be a scale")
+    expect refusal_of("ticks C --length 0").contains("has to be above 0")
+    expect refusal_of("ticks C --length 10000.001").contains("at most 10000 mm")
+    expect refusal_of("ticks C --gap 0.199").contains("has to be from 0.2")
+    expect refusal_of("ticks C --length 5 --gap 6")
+      .contains("the C scale is too short for that gap")
+  })
+}

@@ -25,6 +25,15 @@ pub table Scale | curve: Curve | is_inverted: Bool | formula: Str | purpose: Str
 // The name that's printed on a rule, such as CI.
 pub fn Scale.title(self) -> Text { @name.upper_ascii() }
 
+Scale is Shown {
+  fn text(self) -> Text { @title() }
+}
+
+pub Scale is FromText {
+  misfit = "has to be a scale that `sliderule scales` lists"
+  fn read(text: Str) -> Scale? { Scale.from_name(text.lower_ascii()) }
+}
+
 // How far along the curve a number is. It's between 0 and 1 if the number is on the scale.
 fn Curve.fraction(self, number: F64) -> F64 {
   match self {

@@ -1,0 +1,11 @@
+// The reasons that a rule can't be made as it was asked for.
+import ./scales { Scale }
+
+pub type Refusal = too_crowded(Scale)
+
+pub fn Refusal.message(self) -> Text {
+  match self {
+    :too_crowded(scale) =>
+      "the {scale.title()} scale is too short for that gap. Make the rule larger, or --gap smaller"
+  }
+}
