@@ -1,5 +1,5 @@
 // Chooses where a scale changes its tick pattern.
-import ./scales { Curve, Value }
+import ./scales { Curve, Offset, Value, full_length }
 import ./stretches { Gap }
 
 // One way to cover a scale from its low end up to the last of `breaks`.
@@ -14,7 +14,7 @@ fn Plan.is_better_than(self, other: Plan) -> Bool {
 // Returns the ends of the scale's stretches in rising order, or none if the gap is too wide for any
 // chain of stretches to cover it.
 pub fn choose(curve: Curve, gap: Gap) -> List<Value>? {
-  candidates = curve.round_numbers()
+  candidates = candidates_of(curve, gap)
 
   // The best plan that ends at each candidate, for those that can be reached.
   var plans: List<Plan> = [Plan { breaks: [try candidates.first()], divisions: 0 }]
@@ -38,4 +38,51 @@ fn best_plan_to(curve: Curve, gap: Gap, plans: [Plan], high: Value) -> Plan? {
   }
 
   best
+}
+
+// The values at which a stretch may begin or end, in rising order.
+fn candidates_of(curve: Curve, gap: Gap) -> List<Value> {
+  var candidates =
+    curve.round_numbers().filter(value => clear_offset(curve, gap, value) is not none)
+  [lowest, ..] = candidates else return []
+  if last_tick(curve, gap, lowest, :down) is some(value) { candidates.insert(0, value) }
+  if last_tick(curve, gap, candidates[candidates.size - 1], :up) is some(value) {
+    candidates.push(value)
+  }
+
+  candidates
+}
+
+// The marks at a scale's ends look like ticks, so a tick has to be on a mark or keep the gap from
+// it. Returns none for a value that does neither, or is off the scale.
+fn clear_offset(curve: Curve, gap: Gap, value: Value) -> Offset? {
+  offset = try curve.offset(value)
+  if [offset, full_length - offset].any(distance => 0 < distance < gap) { none } else { offset }
+}
+
+table Direction | sign: Int {
+  down          | -1
+  up            | 1
+}
+
+// Some scales don't end on a round number: the sines start at 5.739…°. This finds the last tick of
+// the finest subdivision that runs from the round number `start` out to such an end.
+fn last_tick(curve: Curve, gap: Gap, start: Value, direction: Direction) -> Value? {
+  for step in stretches.steps {
+    if run_out(curve, gap, start, step * direction.sign) is some(value) { return value }
+  }
+
+  none
+}
+
+// Returns none if the ticks crowd on the way, or if there isn't room for even one.
+fn run_out(curve: Curve, gap: Gap, start: Value, stride: Value) -> Value? {
+  var value = start, offset = try curve.offset(start)
+  while clear_offset(curve, gap, value + stride) is some(next) {
+    if (next - offset).abs() < gap { return none }
+    value += stride
+    offset = next
+  }
+
+  if value == start { none } else { value }
 }

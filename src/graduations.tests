@@ -52,7 +52,33 @@ test "the pattern really changes at each break" (curve: Curve, gap: UsualGap) {
   for i in 1..chain.size { expect chain[i - 1].step != chain[i].step }
 }
 
-test "the ticks run from the starting mark to the end mark" (curve: Curve, gap: UsualGap) {
-  ticks = graduated(curve, gap).ticks
+test "the ticks run from the starting mark to the end mark, where those are decimals" (
+  gap: UsualGap,
+) {
+  ticks = graduated(each(:number, :square, :cube, :logarithm), gap).ticks
   expect ticks.first()?.offset == 0 and ticks.last()?.offset == full_length
+  expect graduated(each(:sine, :tangent), gap).ticks.last()?.offset == full_length
+}
+
+test "a 250 mm sine scale runs out toward its starting mark, and thins out toward 90" {
+  expect pattern(:sine, 2_000_000) == [
+    (5.8, 10, 0.05),
+    (10, 20, 0.1),
+    (20, 30, 0.2),
+    (30, 60, 0.5),
+    (60, 70, 1),
+    (70, 80, 2),
+    (80, 90, 10),
+  ]
+}
+
+test "a short sine scale skips 80, which would crowd 90" {
+  expect pattern(:sine, 10_000_000).last() == (70, 90, 20)
+}
+
+test "no tick crowds a mark, and no end of a scale is left bare" (curve: Curve, gap: UsualGap) {
+  ticks = graduated(curve, gap).ticks
+  for distance in [ticks[0].offset, full_length - ticks[ticks.size - 1].offset] {
+    expect distance == 0 or gap <= distance < 5 * gap
+  }
 }

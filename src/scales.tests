@@ -27,3 +27,33 @@ test "a value beyond either end has no place" {
   expect place_of(:c, each(-1, 0, 0.999, 10.001)) is none
   expect place_of(:l, each(-0.001, 1.001)) is none
 }
+
+// The places are in billionths, and so are the values.
+fn is_near(place: Offset?, expected: Int) -> Bool {
+  place is some(at) and (at - expected).abs() < 50
+}
+
+test "scales that don't start on a decimal still start in line with 1 on D" {
+  expect is_near(place_of(:s, 5.739170478), 0)
+  expect is_near(place_of(:t, 5.710593138), 0)
+  expect is_near(place_of(:st, 0.572957796), 0)
+  expect is_near(place_of(:ll1, 1.010050168), 0)
+  expect is_near(place_of(:ll2, 1.105170919), 0)
+  expect is_near(place_of(:ll3, 2.718281829), 0)
+}
+
+test "angles and powers are in line with their values on D" {
+  five = 698_970_004
+  expect place_of(:s, 30) == five
+  expect is_near(place_of(:t, 26.565051177), five)
+  expect is_near(place_of(:st, 2.864788976), five)
+  expect is_near(place_of(:ll1, 1.051271096), five)
+  expect is_near(place_of(:ll2, 1.648721271), five)
+  expect is_near(place_of(:ll3, 148.413159103), five)
+  expect place_of(:s, 90) == full_length and place_of(:t, 45) == full_length
+}
+
+test "an angle outside the first quadrant has no place" {
+  expect place_of(:s, each(-330, 90.5, 150)) is none
+  expect place_of(:t, each(-150, 46, 90, 210)) is none
+}
