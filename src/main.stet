@@ -2,38 +2,83 @@
 import cli
 import io
 import system
+import ./drawings { Part }
 import ./listings
-import ./scales { Scale }
+import ./scales { Scale, ScaleList }
+import ./sheets
 import ./sizes { Extent, MinGap }
+import ./straight
+import ./svg
 
 // Makes slide rules to print on card. All sizes are in millimeters.
+data Options {
+  out: cli.File?,     // save to this file, in place of printing
+  gap: MinGap = 0.5,  // the least distance between two ticks
+  command: Command,
+}
+
 type Command =
+  | straight(Straight)                // draw the parts of a straight rule, as SVG
   | scales                            // list the scales that a rule can carry
   | stretches(scale: Scale, Listing)  // list the stretches of a straight scale, with their steps
   | ticks(scale: Scale, Listing)      // list the ticks of a straight scale, with their places
 
+data Straight {
+  length: Extent = 250,                                        // the length of the scales
+  top: ScaleList = ScaleList { scales: [:k, :a] },             // the fixed scales above the slide
+  slide: ScaleList = ScaleList { scales: [:b, :s, :ci, :c] },  // the sliding scales
+  bottom: ScaleList = ScaleList { scales: [:d, :l] },          // the fixed scales below the slide
+}
+  where not slide.scales.is_empty(), "--slide needs a scale",
+    not (top.scales.is_empty() and bottom.scales.is_empty()), "--top or --bottom needs a scale"
+
 data Listing {
   length: Extent = 250,  // the length of the scale
-  gap: MinGap = 0.5,     // the least distance between two ticks
 }
 
-Command is cli.Cli
-Listing is cli.Cli { length as "-l --length MM", gap as "-g --gap MM" }
+Options is cli.Cli {
+  out as "-o --out FILE", gap as "-g --gap MM", command as "COMMAND"
+}
 
-fn output_of(command: Command) -> Text {
+Straight is cli.Cli {
+  length as "-l --length MM",
+  top as "--top SCALES",
+  slide as "--slide SCALES",
+  bottom as "--bottom SCALES"
+}
+
+Listing is cli.Cli { length as "-l --length MM" }
+
+fn Straight.rule(self, min_gap: MinGap) -> straight.Rule {
+  straight.Rule {
+    length: @length,
+    min_gap,
+    top: @top.scales,
+    slide: @slide.scales,
+    bottom: @bottom.scales,
+  }
+}
+
+fn picture_of(parts: [Part]) -> Text { svg.of_sheet(sheets.arrange(parts)) }
+
+fn output_of(command: Command, min_gap: MinGap) -> Text {
   match command {
+    :straight(options) => picture_of(options.rule(min_gap).parts())
     :scales => listings.of_scales()
-    :stretches(scale, listing) => listings.of_stretches(scale, listing.length, listing.gap)
-    :ticks(scale, listing) => listings.of_ticks(scale, listing.length, listing.gap)
+    :stretches(scale, listing) => listings.of_stretches(scale, listing.length, min_gap)
+    :ticks(scale, listing) => listings.of_ticks(scale, listing.length, min_gap)
   }
 }
 
 fn main() -> u8 {
-  command = cli.read<Command>("sliderule") catch e { return cli.report(e) }
-  output = output_of(command) catch refusal {
+  options = cli.read<Options>("sliderule") catch e { return cli.report(e) }
+  output = output_of(options.command, options.gap) catch refusal {
     return io.report(2, "sliderule: {system.unquoted_line(refusal.message())}")
   }
 
-  io.write_stdout(output) catch e { return io.report(1, "sliderule: {e}") }
+  io.save_or_print(options.out?.path(), add => add(output)) catch e {
+    return io.report(1, "sliderule: {e}")
+  }
+
   0
 }

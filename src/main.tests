@@ -1,5 +1,5 @@
 // These tests run the real main on a simulated machine.
-import server/scenarios { CommandResult, run_command }
+import server/scenarios { CommandResult, read_file, run_command }
 
 fn with_tool(scene: fn()) { scenarios.run(main, autostart: false, scene) }
 
@@ -51,5 +51,32 @@ test "a scale that's unknown, or a size that's out of range, is refused" with sc
     expect refusal_of("ticks C --gap 0.199").contains("has to be from 0.2")
     expect refusal_of("ticks C --length 5 --gap 6")
       .contains("the C scale is too short for that gap")
+  })
+}
+
+test "straight prints an SVG at its true size, or saves the same one" with scenarios {
+  with_tool(() => {
+    printed = run_command("straight --length 100 --top none --slide c --bottom D").stdout
+    expect printed.contains(`width="140mm" height="75.4mm" viewBox="0 0 140 75.4"`)
+    expect run_command("straight -l 100 --top none --slide c --bottom D -o rule.svg")
+      == CommandResult {}
+    expect read_file("rule.svg") == printed
+  })
+}
+
+test "a rule needs a fixed scale and a sliding one" with scenarios {
+  with_tool(() => {
+    expect refusal_of("straight --slide none").contains("--slide needs a scale")
+    expect refusal_of("straight --top none --bottom none")
+      .contains("--top or --bottom needs a scale")
+    expect refusal_of("straight --top K,,A").contains("--top has to be scales")
+  })
+}
+
+test "a refused rule saves nothing, and a file that can't be saved is reported" with scenarios {
+  with_tool(() => {
+    expect refusal_of("straight --length 1 -o rule.svg").contains("too short")
+    expect read_file("rule.svg") is none
+    expect run_command("straight -o missing/rule.svg").exit_code == 1
   })
 }

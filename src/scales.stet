@@ -50,6 +50,27 @@ pub Scale is FromText {
   fn read(text: Str) -> Scale? { Scale.from_name(text.lower_ascii()) }
 }
 
+// The scales of one part, as they're written on the command line: K,A or none.
+pub data ScaleList { scales: List<Scale> }
+
+pub ScaleList is Shown {
+  fn text(self) -> Text {
+    if @scales.is_empty() { "none" } else { @scales.map(scale => scale.title()).join(",") }
+  }
+}
+
+pub ScaleList is FromText {
+  misfit = "has to be scales that `sliderule scales` lists, with commas between them, or none"
+  fn read(text: Str) -> ScaleList? {
+    var scales = List<Scale>()
+    if text != "none" {
+      for name in text.split(',') { scales.push(try Scale.read(name.trim())) }
+    }
+
+    ScaleList { scales }
+  }
+}
+
 // How far along the curve a number is. It's between 0 and 1 if the number is on the scale.
 fn Curve.fraction(self, number: F64) -> F64 {
   match self {

@@ -1,0 +1,55 @@
+// How tall each tick is. The rounder its value, the taller, so that ticks can be counted in groups.
+import ./graduations { Graduation }
+import ./scales { Value }
+import ./stretches { steps }
+
+pub table Grade | height: F64 {
+  short         | 1.4
+  medium        | 2.0
+  long          | 2.6
+  tallest       | 3.3
+}
+
+// The ones and fives above the step that its ticks land on. Twos are left out, since a taller tick
+// at every second or fourth place doesn't help anyone to count.
+fn groupings(step: Value) -> List<Value> {
+  var sizes = List<Value>()
+  for i, size in steps {
+    is_two = i % 3 == 1
+    if size > step and size % step == 0 and not is_two { sizes.push(size) }
+  }
+
+  sizes
+}
+
+fn grade_of(value: Value, sizes: [Value]) -> Grade {
+  Grade.all[sizes.first_items(Grade.all.size - 1).count(size => value % size == 0)]
+}
+
+// A grade for each tick. One that two stretches share gets the taller of its two grades.
+pub fn of_ticks(graduation: Graduation) -> List<Grade> {
+  var grades: List<Grade> = [:short]
+  for stretch in graduation.stretches {
+    sizes = groupings(stretch.step)
+    edit shared = grades[grades.size - 1]
+    shared = taller(shared, grade_of(stretch.low, sizes))
+    for i in 1..=stretch.divisions() {
+      grades.push(grade_of(stretch.low + stretch.step * i, sizes))
+    }
+  }
+
+  grades
+}
+
+pub fn taller(a: Grade, b: Grade) -> Grade {
+  if a.height > b.height { a } else { b }
+}
+
+test "a 250 mm C scale has the classic heights in each of its stretches" {
+  graduation = graduations.of_scale(:c, 2_000_000)
+  heights = of_ticks(graduation).map(grade => "{Int(grade)}").join("")
+  expect heights.size == graduation.ticks.size
+  expect heights[..21] == "300001000020000100002"           // 1 to 1.2, by 0.01
+  expect heights[100..126] == "30000100001000010000100002"  // 2 to 2.5, by 0.02
+  expect heights[200..221] == "301010101020101010103"       // 4 to 5, by 0.05
+}

@@ -1,0 +1,55 @@
+import ./inspection { is_close, lines_of, ticks_of }
+
+type UsualLength = sizes.Mm where 100 <= it <= 600
+type UsualGap = sizes.Mm where 0.3 <= it <= 2
+
+const classic = Rule {
+  length: 250,
+  min_gap: 0.5,
+  top: [:k, :a],
+  slide: [:b, :ci, :c],
+  bottom: [:d, :l],
+}
+
+test "on either part, a scale starts at the margin, has its length, and keeps the gap" (
+  scale: Scale,
+  length: UsualLength,
+  min_gap: UsualGap,
+) {
+  for part in Rule { length, min_gap, top: [], slide: [scale], bottom: [scale] }.parts() {
+    places = ticks_of(part, scale).map(((foot, _)) => foot.x).sorted_by(x => x)
+    expect places[0] == 15.0 and is_close(places[places.size - 1], 15.0 + F64(length))
+    for i in 1..places.size { expect places[i] - places[i - 1] > F64(min_gap) - 0.000001 }
+  }
+}
+
+// Where a scale's spine is, and whether its ticks point up from there.
+fn spine_of(part: Part, scale: Scale) -> (F64, Bool) {
+  (foot, tip) = ticks_of(part, scale)[0]
+  points_up = tip.y < foot.y
+  (if points_up { tip.y + 3.3 } else { tip.y - 3.3 }, points_up)
+}
+
+test "once the body is folded around the slide, facing scales meet at the flaps' edges" {
+  rule = Rule { ..classic, top: each([:a], [:k, :a]), bottom: each([:d], [:d, :l, :s]) }
+  [body, slide, ..] = rule.parts() else panic("a rule has a body and a slide")
+  [(upper, _), (lower, _)] = lines_of(body.shapes, :fold) else panic("a body has two folds")
+  sleeve = lower.y - upper.y
+  expect is_close(sleeve - slide.height, 1.0)
+
+  // Each of these is measured down from the top of the folded rule.
+  (a, a_points_up) = spine_of(body, :a)
+  (b, b_points_up) = spine_of(slide, :b)
+  expect is_close(a, body.height) and a_points_up and not b_points_up
+  expect is_close(a - lower.y, b + 0.5)
+
+  (c, c_points_up) = spine_of(slide, :c)
+  (d, d_points_up) = spine_of(body, :d)
+  expect is_close(d, 0.0) and c_points_up and not d_points_up
+  expect is_close(sleeve - (upper.y - d), c + 0.5)
+}
+
+test "a slide's only scale faces the flap that has scales" {
+  expect spine_of(Rule { ..classic, slide: [:c] }.parts()[1], :c).1
+  expect not spine_of(Rule { ..classic, slide: [:b], bottom: [] }.parts()[1], :b).1
+}

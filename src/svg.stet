@@ -1,0 +1,46 @@
+// Writes a sheet as SVG. One unit is one millimeter, so that it prints at its true size.
+import markup
+import ./drawings { Shape }
+import ./sheets { Sheet }
+
+pub fn of_sheet(sheet: Sheet) -> Text {
+  (width, height) = (number(sheet.width), number(sheet.height))
+  var parts = List<Html>()
+  for placed in sheet.parts {
+    (x, y) = (number(placed.corner.x), number(placed.corner.y))
+    parts.push("""
+      <g id="{placed.part.name}" transform="translate({x} {y})">
+      {elements(placed.part.shapes)}</g>
+
+      """)
+  }
+
+  document: Html = """
+    <svg xmlns="http://www.w3.org/2000/svg" width="{width}mm" height="{height}mm" viewBox="0 0 {width} {height}">
+    <rect width="{width}" height="{height}" fill="#fff"/>
+    {parts}</svg>
+
+    """
+  document.xml()
+}
+
+fn elements(shapes: [Shape]) -> List<Html> { shapes.map(shape => element(shape)) }
+
+fn element(shape: Shape) -> Html {
+  match shape {
+    :line(pen, start, end) => {
+      path = "M{number(start.x)} {number(start.y)}L{number(end.x)} {number(end.y)}"
+      """
+        <path class="{pen.name}" d="{path}" stroke="{pen.color}" stroke-width="{number(pen.width)}" stroke-dasharray="{pen.dashes}"/>
+
+        """
+    }
+    :group(name, shapes) => "<g class=\"{name}\">\n{elements(shapes)}</g>\n"
+  }
+}
+
+// To the nearest micrometer.
+fn number(size: F64) -> Text { (size.round_to(3) + 0.0).without_exponent() }
+
+expect [12.0, 0.1 + 0.2, -1.23456, -0.0001].map(size => number(size))
+  == ["12", "0.3", "-1.235", "0"]
