@@ -9,7 +9,40 @@ pub table Pen | color: Str | width: F64 | dashes: Str? {
   fold        | "#777"     | 0.15       | "2 1.5"
 }
 
-pub type Shape = line(Pen, Point, Point) | group(name: Text, List<Shape>)
+pub table Ink | color: Str {
+  black       | "#000"
+  red         | "#c0201a"
+}
+
+pub table Font | size: F64 | weight: Str? {
+  title        | 2.7       | "bold"
+  numeral      | 2.7       | none
+  small        | 2.0       | none
+}
+
+// These two measures are a little above those of Helvetica and Arial, which the SVG asks for.
+pub fn Font.cap_height(self) -> F64 { 0.72 * @size }
+
+pub fn Font.width_of(self, text: Str) -> F64 {
+  var ems = 0.0
+  for character in text.chars { ems += width_in_ems(character) }
+  ems * @size
+}
+
+fn width_in_ems(character: Char) -> F64 {
+  match character {
+    '.' | ' ' | '/' | 'I' | 'i' | 'l' => 0.3
+    'm' | 'w' | 'M' | 'W' => 1.0
+    '0'..='9' | 'a'..='z' | '^' | '²' | '³' => 0.57
+    'A'..='Z' | 'α'..='ω' => 0.8
+    else => 1.05
+  }
+}
+
+// `at` is the middle of the text's baseline.
+pub data Words { text: Text, font: Font, ink: Ink, at: Point }
+
+pub type Shape = line(Pen, Point, Point) | words(Words) | group(name: Text, List<Shape>)
 
 // One piece of card. Its shapes are measured from its own top left corner.
 pub data Part { name: Text, width: F64, height: F64, shapes: List<Shape> }

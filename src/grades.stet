@@ -1,7 +1,7 @@
 // How tall each tick is. The rounder its value, the taller, so that ticks can be counted in groups.
 import ./graduations { Graduation }
 import ./scales { Value }
-import ./stretches { steps }
+import ./stretches
 
 pub table Grade | height: F64 {
   short         | 1.4
@@ -10,16 +10,9 @@ pub table Grade | height: F64 {
   tallest       | 3.3
 }
 
-// The ones and fives above the step that its ticks land on. Twos are left out, since a taller tick
-// at every second or fourth place doesn't help anyone to count.
+// The larger steps that a stretch's ticks can be counted in.
 fn groupings(step: Value) -> List<Value> {
-  var sizes = List<Value>()
-  for i, size in steps {
-    is_two = i % 3 == 1
-    if size > step and size % step == 0 and not is_two { sizes.push(size) }
-  }
-
-  sizes
+  stretches.ones_and_fives().filter(size => size > step and size % step == 0)
 }
 
 fn grade_of(value: Value, sizes: [Value]) -> Grade {

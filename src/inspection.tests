@@ -1,5 +1,5 @@
 // Helpers that find things in a drawing, for tests.
-import ./drawings { Part, Pen, Point, Shape }
+import ./drawings { Part, Pen, Point, Shape, Words }
 import ./scales { Scale }
 
 pub fn shapes_of(part: Part, scale: Scale) -> List<Shape> {
@@ -23,3 +23,7 @@ pub fn ticks_of(part: Part, scale: Scale) -> List<(Point, Point)> {
 }
 
 pub fn is_close(a: F64, b: F64) -> Bool { (a - b).abs() < 0.000001 }
+
+pub fn words_of(shapes: [Shape]) -> List<Words> {
+  shapes.filter_map(shape => if shape is :words(words) { words } else { none })
+}

@@ -57,7 +57,7 @@ test "a scale that's unknown, or a size that's out of range, is refused" with sc
 test "straight prints an SVG at its true size, or saves the same one" with scenarios {
   with_tool(() => {
     printed = run_command("straight --length 100 --top none --slide c --bottom D").stdout
-    expect printed.contains(`width="140mm" height="75.4mm" viewBox="0 0 140 75.4"`)
+    expect printed.contains(`width="140mm" height="78.6mm" viewBox="0 0 140 78.6"`)
     expect run_command("straight -l 100 --top none --slide c --bottom D -o rule.svg")
       == CommandResult {}
     expect read_file("rule.svg") == printed

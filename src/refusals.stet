@@ -1,11 +1,13 @@
 // The reasons that a rule can't be made as it was asked for.
 import ./scales { Scale }
 
-pub type Refusal = too_crowded(Scale)
+pub type Refusal = too_crowded(Scale) | no_room_for_numerals(Scale)
 
 pub fn Refusal.message(self) -> Text {
   match self {
     :too_crowded(scale) =>
       "the {scale.title()} scale is too short for that gap. Make the rule larger, or --gap smaller"
+    :no_room_for_numerals(scale) =>
+      "the {scale.title()} scale is too short for its numerals. Make the rule larger"
   }
 }

@@ -3,6 +3,9 @@
 // A number on a scale. It's exact, so adding up steps never drifts.
 pub type Value = Decimal(9)
 
+// All of its digits, and no zeros after them.
+pub fn text_of(value: Value) -> Text { value.text().without_trailing_zeros() }
+
 // Distances along a scale are counted in billionths of its length, whatever its size and shape.
 pub const full_length = 1_000_000_000
 pub type Offset = Int where 0 <= it <= full_length

@@ -8,6 +8,12 @@ pub type Gap = Int where it >= 1
 pub const steps: List<Value> =
   List.filled_by(42, i => Value.units([1, 2, 5][i % 3] * 10.pow(i / 3)))
 
+// The steps that tall ticks and numerals go by. Twos are left out, since a mark at every second or
+// fourth place doesn't help anyone to count.
+pub fn ones_and_fives() -> List<Value> {
+  steps.chunks(3).list().flat_map(three => [three[0], three[2]])
+}
+
 // It has a tick at `low`, at `high`, and at every `step` between them.
 pub data Stretch { low: Value, high: Value, step: Value }
 

@@ -16,7 +16,7 @@ pub fn of_sheet(sheet: Sheet) -> Text {
   }
 
   document: Html = """
-    <svg xmlns="http://www.w3.org/2000/svg" width="{width}mm" height="{height}mm" viewBox="0 0 {width} {height}">
+    <svg xmlns="http://www.w3.org/2000/svg" width="{width}mm" height="{height}mm" viewBox="0 0 {width} {height}" font-family="Helvetica, Arial, Liberation Sans, sans-serif" text-anchor="middle">
     <rect width="{width}" height="{height}" fill="#fff"/>
     {parts}</svg>
 
@@ -32,6 +32,13 @@ fn element(shape: Shape) -> Html {
       path = "M{number(start.x)} {number(start.y)}L{number(end.x)} {number(end.y)}"
       """
         <path class="{pen.name}" d="{path}" stroke="{pen.color}" stroke-width="{number(pen.width)}" stroke-dasharray="{pen.dashes}"/>
+
+        """
+    }
+    :words(words) => {
+      (x, y) = (number(words.at.x), number(words.at.y))
+      """
+        <text x="{x}" y="{y}" font-size="{number(words.font.size)}" font-weight="{words.font.weight}" fill="{words.ink.color}">{words.text}</text>
 
         """
     }

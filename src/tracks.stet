@@ -5,7 +5,10 @@ import ./sizes { Extent, MinGap }
 import ./stretches { Gap }
 
 // The room that a scale takes, from the foot of its ticks to beyond its numerals.
-pub const breadth = 6.8
+pub const breadth = 7.2
+
+// The distance from the spine to the near side of the labels.
+pub const label_height = 3.8
 
 // The line that the ticks stand on.
 pub type Spine = line(start: Point, length: Extent)
@@ -25,14 +28,22 @@ pub fn Track.foot(self) -> F64 {
   if @is_on_edge { -0.8 } else { 0.0 }
 }
 
-// The point that's `height` from the spine, on the side of the ticks.
-pub fn Track.point(self, place: Offset, height: F64) -> Point {
-  fraction = F64(place) / F64(full_length)
+pub fn fraction(place: Offset) -> F64 { F64(place) / F64(full_length) }
+
+// The point that's a part of the way along, and `height` from the spine on the side of the ticks.
+pub fn Track.point(self, along: F64, height: F64) -> Point {
   match @spine {
     :line(start, length) => Point {
-      x: start.x + fraction * F64(length),
+      x: start.x + along * F64(length),
       y: start.y - height * @side.sign,
     }
+  }
+}
+
+// The length of the scale where its labels are.
+pub fn Track.lane_length(self) -> F64 {
+  match @spine {
+    :line(_, length) => F64(length)
   }
 }
 
@@ -44,6 +55,6 @@ pub fn Track.gap(self, min_gap: MinGap) -> Gap {
 
 pub fn Track.spine_shape(self) -> Shape {
   match @spine {
-    :line(_, _) => :line(:spine, @point(0, 0.0), @point(full_length, 0.0))
+    :line(_, _) => :line(:spine, @point(0.0, 0.0), @point(1.0, 0.0))
   }
 }

@@ -1,0 +1,40 @@
+// A lane is the strip beside a scale's ticks where its labels go. It hands out each bit only once.
+
+// In micrometers from the starting mark.
+pub data Span { start: Int, end: Int }
+
+pub spec fn overlap(a: Span, b: Span) -> Bool { max(a.start, b.start) < min(a.end, b.end) }
+
+pub type Lane { pub readonly bounds: Span, pub readonly taken: List<Span> }
+  claim every j in 0..@taken.size {
+    every i in 0..j { not overlap(@taken[i], @taken[j]) }
+  }
+  claim every span in @taken { @bounds.start <= span.start and span.end <= @bounds.end }
+
+pub fn Lane.new(bounds: Span) -> Lane { Lane { bounds, taken: [] } }
+
+// Takes the span if all of it is free, and says whether it was.
+pub fn Lane.reserve(edit self, span: Span) -> Bool {
+  claim @taken == if result { old @taken + [span] } else { old @taken }
+
+  if span.start < @bounds.start or span.end > @bounds.end { return false }
+  if @taken.any(other => other.start < span.end and span.start < other.end) { return false }
+  @taken.push(span)
+  true
+}
+
+// The span between two distances in millimeters.
+pub fn span(start: F64, end: F64) -> Span {
+  Span { start: micrometers(start), end: micrometers(end) }
+}
+
+fn micrometers(mm: F64) -> Int {
+  (mm * 1000.0).round().to_int() else panic("a rule is finite")
+}
+
+test "spans may touch, but may not overlap or leave the lane" {
+  var lane = Lane.new(span(0.0, 10.0))
+  expect lane.reserve(span(2.0, 4.0)) and lane.reserve(span(4.0, 10.0))
+  expect not lane.reserve(each(span(1.0, 2.001), span(2.5, 3.0), span(-0.001, 1.0)))
+  expect lane.reserve(span(0.0, 2.0))
+}

@@ -1,0 +1,131 @@
+// Chooses the ticks that get a numeral, and how each numeral is shortened.
+import ./drawings { Font, Ink }
+import ./graduations { Tick }
+import ./labels { Labels }
+import ./scales { Curve, Scale, Value, full_length }
+import ./stretches
+
+// Small numerals that are closer than this, in millimeters, look like clutter even if they fit.
+const least_spacing = 5.0
+
+// An inverted scale is numbered in red, as a warning that it runs backward.
+pub fn ink_of(scale: Scale) -> Ink {
+  if scale.is_inverted { :red } else { :black }
+}
+
+// Numbers the two marks, and says whether there was room.
+pub fn add_ends(scale: Scale, ticks: [Tick], edit labels: Labels) -> Bool {
+  for offset in [0, full_length] {
+    // A mark with no numeral gets a blank one, so that it can't seem to have its neighbor's.
+    text = end_text(scale.curve, ticks, offset) else ""
+    if not labels.add(text, :numeral, ink_of(scale), labels.distance(scale.place(offset))) {
+      return false
+    }
+  }
+
+  true
+}
+
+fn end_text(curve: Curve, ticks: [Tick], offset: Int) -> Text? {
+  if (curve, offset) == (:middle_power, full_length) or (curve, offset) == (:high_power, 0) {
+    return "e"
+  }
+
+  large_text(curve, (try ticks.first_where(tick => tick.offset == offset)).value)
+}
+
+// Numbers as many of the round numbers as there's room for. Returns the indexes of their ticks, in
+// order, together with those of any ticks on the marks.
+pub fn add_large(scale: Scale, ticks: [Tick], edit labels: Labels) -> List<Int> {
+  var numbered = List<Int>()
+  for value in scale.curve.round_numbers().sorted_by(value => rank(value)) {
+    index = ticks.find_where(tick => tick.value == value) else continue
+    offset = ticks[index].offset
+    distance = labels.distance(scale.place(offset))
+    is_on_mark = offset == 0 or offset == full_length
+    if is_on_mark or labels.add(large_text(scale.curve, value), :numeral, ink_of(scale), distance) {
+      numbered.push(index)
+    }
+  }
+
+  numbered.sorted()
+}
+
+// The order in which round numbers get their turn: fewer digits first, and then by the last one.
+fn rank(value: Value) -> (Int, Int) {
+  digits = "{value.units}".trim_chars("0")
+  if digits == "" or digits == "1" { return (0, 0) }
+  (digits.size, "523468179".find(digits[digits.size - 1]) else panic("the last digit isn't 0"))
+}
+
+// Numbers ticks between the large numerals, whose indexes are given. Returns the new indexes.
+pub fn add_small(scale: Scale, ticks: [Tick], large: [Int], edit labels: Labels) -> List<Int> {
+  var numbered = List<Int>()
+  bounds = [[0], copy large, [ticks.size - 1]].join([])
+  for at in 1..bounds.size {
+    (low, high) = (ticks[bounds[at - 1]].value, ticks[bounds[at]].value)
+    for index in small_row(scale, ticks, bounds[at - 1], bounds[at], labels) {
+      if large.has(index) { continue }
+      text = small_text(scale.curve, ticks[index].value, low, high)
+      distance = labels.distance(scale.place(ticks[index].offset))
+      if labels.add(text, :small, ink_of(scale), distance) { numbered.push(index) }
+    }
+  }
+
+  numbered
+}
+
+// The finest row of ones or fives, from one index to another, that has a tick at each of its values
+// and room for a numeral at each tick.
+fn small_row(scale: Scale, ticks: [Tick], first: Int, last: Int, labels: Labels) -> List<Int> {
+  for size in stretches.ones_and_fives() {
+    var row = List<Int>()
+    for index in first..=last {
+      if ticks[index].value % size == 0 { row.push(index) }
+    }
+
+    var is_even_and_roomy = true
+    for at in 1..row.size {
+      (before, tick) = (ticks[row[at - 1]], ticks[row[at]])
+      text = small_text(scale.curve, tick.value, ticks[first].value, ticks[last].value)
+      room = labels.distance(tick.offset - before.offset)
+      if tick.value - before.value != size
+          or room < max(least_spacing, Font.small.width_of(text) + 2.0) {
+        is_even_and_roomy = false
+        break
+      }
+    }
+
+    if is_even_and_roomy {
+      return if row.size > 1 { row } else { [] }
+    }
+  }
+
+  []
+}
+
+// K has room for little more than a digit, so it gives only its powers of ten in full.
+fn large_text(curve: Curve, value: Value) -> Text {
+  if curve is not :cube { return short_text(curve, value) }
+  power = power_of_ten(value)
+  if value == Value(power) { "{power}" } else { short_text(curve, value.div(power, :down)) }
+}
+
+// Between one whole number and the next, a numeral gives only the decimals.
+fn small_text(curve: Curve, value: Value, low: Value, high: Value) -> Text {
+  power = if curve is :cube { power_of_ten(low) } else { 1 }
+  is_between_wholes = low % Value(power) == 0 and high - low == Value(power)
+  if not is_between_wholes { return short_text(curve, value.div(power, :down)) }
+  scales.text_of((value - low).div(power, :down)).trim_prefix("0")
+}
+
+// The greatest power of ten that isn't above a value of 1 or more.
+fn power_of_ten(value: Value) -> Int { 10.pow("{value.to_int(:down)}".size - 1) }
+
+// Writes thousands as k. Only L leaves out the 0 before a point, since on a scale that goes past 1
+// a bare .6 is short for 1.6.
+fn short_text(curve: Curve, value: Value) -> Text {
+  if value >= 1000 { return "{scales.text_of(value.div(1000, :down))}k" }
+  text = scales.text_of(value)
+  if curve is :logarithm and value > 0 { text.trim_prefix("0") } else { text }
+}
