@@ -39,10 +39,15 @@ fn width_in_ems(character: Char) -> F64 {
   }
 }
 
-// `at` is the middle of the text's baseline.
-pub data Words { text: Text, font: Font, ink: Ink, at: Point }
+// `at` is the middle of the text's baseline, and `turn` is the part of a full turn by which the
+// text is rotated clockwise about it.
+pub data Words { text: Text, font: Font, ink: Ink, at: Point, turn: F64 = 0.0 }
 
-pub type Shape = line(Pen, Point, Point) | words(Words) | group(name: Text, List<Shape>)
+pub type Shape =
+  | line(Pen, Point, Point)
+  | circle(Pen, center: Point, radius: F64)
+  | words(Words)
+  | group(name: Text, List<Shape>)
 
 // One piece of card. Its shapes are measured from its own top left corner.
 pub data Part { name: Text, width: F64, height: F64, shapes: List<Shape> }

@@ -10,13 +10,15 @@ import ./sizes { MinGap }
 import ./tracks { Track }
 
 pub fn engrave(scale: Scale, track: Track, min_gap: MinGap) -> Shape {
-  graduation = graduations.of_scale(scale, track.gap(min_gap))
+  gap = track.gap(min_gap) else fail Refusal.too_crowded(scale)
+  graduation = graduations.of_scale(scale, gap)
   ticks = graduation.ticks
 
   // Labels get their room in this order, so the most needed come first.
   var labels = Labels.new(track)
-  if not numerals.add_ends(scale, ticks, edit labels) { fail Refusal.no_room_for_numerals(scale) }
-  labels.add_names(scale.title(), scale.formula, numerals.ink_of(scale))
+  has_room = numerals.add_ends(scale, ticks, edit labels)
+    and labels.add_names(scale.title(), scale.formula, numerals.ink_of(scale))
+  if not has_room { fail Refusal.no_room_for_numerals(scale) }
   large = numerals.add_large(scale, ticks, edit labels)
   small = numerals.add_small(scale, ticks, large, edit labels)
 
@@ -28,7 +30,7 @@ pub fn engrave(scale: Scale, track: Track, min_gap: MinGap) -> Shape {
   }
 
   // The marks at the ends are always drawn, and stand for any ticks that are there.
-  var shapes = [0, full_length].map(place => stroke(track, place, :tallest))
+  var shapes = track.marks().map(place => stroke(track, place, :tallest))
   for i, tick in ticks {
     if tick.offset == 0 or tick.offset == full_length { continue }
     shapes.push(stroke(track, scale.place(tick.offset), tick_grades[i]))

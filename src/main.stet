@@ -2,6 +2,7 @@
 import cli
 import io
 import system
+import ./circular
 import ./drawings { Part }
 import ./listings
 import ./scales { Scale, ScaleList }
@@ -19,6 +20,7 @@ data Options {
 
 type Command =
   | straight(Straight)                // draw the parts of a straight rule, as SVG
+  | circular(Circular)                // draw the parts of a circular rule, as SVG
   | scales                            // list the scales that a rule can carry
   | stretches(scale: Scale, Listing)  // list the stretches of a straight scale, with their steps
   | ticks(scale: Scale, Listing)      // list the ticks of a straight scale, with their places
@@ -31,6 +33,14 @@ data Straight {
 }
   where not slide.scales.is_empty(), "--slide needs a scale",
     not (top.scales.is_empty() and bottom.scales.is_empty()), "--top or --bottom needs a scale"
+
+data Circular {
+  diameter: Extent = 150,                                 // the diameter of the base
+  base: ScaleList = ScaleList { scales: [:l, :a, :d] },   // the fixed scales, from the outside in
+  dial: ScaleList = ScaleList { scales: [:c, :ci, :s] },  // the turning scales, from the outside in
+}
+  where not base.scales.is_empty(), "--base needs a scale",
+    not dial.scales.is_empty(), "--dial needs a scale"
 
 data Listing {
   length: Extent = 250,  // the length of the scale
@@ -47,6 +57,10 @@ Straight is cli.Cli {
   bottom as "--bottom SCALES"
 }
 
+Circular is cli.Cli {
+  diameter as "-d --diameter MM", base as "--base SCALES", dial as "--dial SCALES"
+}
+
 Listing is cli.Cli { length as "-l --length MM" }
 
 fn Straight.rule(self, min_gap: MinGap) -> straight.Rule {
@@ -59,11 +73,16 @@ fn Straight.rule(self, min_gap: MinGap) -> straight.Rule {
   }
 }
 
+fn Circular.rule(self, min_gap: MinGap) -> circular.Rule {
+  circular.Rule { diameter: @diameter, min_gap, base: @base.scales, dial: @dial.scales }
+}
+
 fn picture_of(parts: [Part]) -> Text { svg.of_sheet(sheets.arrange(parts)) }
 
 fn output_of(command: Command, min_gap: MinGap) -> Text {
   match command {
     :straight(options) => picture_of(options.rule(min_gap).parts())
+    :circular(options) => picture_of(options.rule(min_gap).parts())
     :scales => listings.of_scales()
     :stretches(scale, listing) => listings.of_stretches(scale, listing.length, min_gap)
     :ticks(scale, listing) => listings.of_ticks(scale, listing.length, min_gap)

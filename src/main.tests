@@ -80,3 +80,14 @@ test "a refused rule saves nothing, and a file that can't be saved is reported" 
     expect run_command("straight -o missing/rule.svg").exit_code == 1
   })
 }
+
+test "circular draws a base of the given diameter, and a dial" with scenarios {
+  with_tool(() => {
+    printed = run_command("circular --diameter 100 --base D --dial C").stdout
+    expect printed.contains(`<circle class="cut" cx="50" cy="50" r="50" `)
+    expect printed.contains(`<circle class="cut" cx="41.8" cy="41.8" r="41.8" `)
+    expect refusal_of("circular --dial none").contains("--dial needs a scale")
+    expect refusal_of("circular -d 100")
+      == "sliderule: that many scales need a --diameter of at least 104.4 mm\n"
+  })
+}

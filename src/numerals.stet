@@ -15,15 +15,9 @@ pub fn ink_of(scale: Scale) -> Ink {
 
 // Numbers the two marks, and says whether there was room.
 pub fn add_ends(scale: Scale, ticks: [Tick], edit labels: Labels) -> Bool {
-  for offset in [0, full_length] {
-    // A mark with no numeral gets a blank one, so that it can't seem to have its neighbor's.
-    text = end_text(scale.curve, ticks, offset) else ""
-    if not labels.add(text, :numeral, ink_of(scale), labels.distance(scale.place(offset))) {
-      return false
-    }
-  }
-
-  true
+  low = end_text(scale.curve, ticks, 0) else ""
+  high = end_text(scale.curve, ticks, full_length) else ""
+  labels.add_ends([(scale.place(0), low), (scale.place(full_length), high)], ink_of(scale))
 }
 
 fn end_text(curve: Curve, ticks: [Tick], offset: Int) -> Text? {

@@ -1,7 +1,10 @@
 // The reasons that a rule can't be made as it was asked for.
 import ./scales { Scale }
 
-pub type Refusal = too_crowded(Scale) | no_room_for_numerals(Scale)
+pub type Refusal =
+  | too_crowded(Scale)
+  | no_room_for_numerals(Scale)
+  | too_many_rings(least_diameter: F64)
 
 pub fn Refusal.message(self) -> Text {
   match self {
@@ -9,5 +12,7 @@ pub fn Refusal.message(self) -> Text {
       "the {scale.title()} scale is too short for that gap. Make the rule larger, or --gap smaller"
     :no_room_for_numerals(scale) =>
       "the {scale.title()} scale is too short for its numerals. Make the rule larger"
+    :too_many_rings(least_diameter) =>
+      "that many scales need a --diameter of at least {least_diameter} mm"
   }
 }

@@ -1,4 +1,5 @@
 // The sizes that a user chooses, and what the minimum gap comes to on a scale of a given size.
+import math { pi }
 import ./scales { full_length }
 import ./stretches { Gap }
 
@@ -21,5 +22,12 @@ pub fn gap_on_line(min_gap: MinGap, length: Extent) -> Gap {
 expect gap_on_line(0.5, 250) == 2_000_000
 expect gap_on_line(1, 3) == 333_333_334
 
-// A size as people write it, such as 0.5 or 250.
-pub fn text_of(size: Mm) -> Text { size.text().without_trailing_zeros() }
+// The gap is measured in a straight line, between two points of the circle. Returns none if the
+// circle is narrower than that.
+pub fn gap_on_circle(min_gap: MinGap, radius: F64) -> Gap? {
+  turn = (F64(min_gap) / (2.0 * radius)).asin() / pi
+  (turn * F64(full_length)).ceil().to_int(1, full_length)
+}
+
+expect gap_on_circle(10, 10.0) == 166_666_667
+expect gap_on_circle(21, 10.0) is none

@@ -35,10 +35,23 @@ fn element(shape: Shape) -> Html {
 
         """
     }
+    :circle(pen, center, radius) => {
+      (x, y) = (number(center.x), number(center.y))
+      """
+        <circle class="{pen.name}" cx="{x}" cy="{y}" r="{number(radius)}" fill="none" stroke="{pen.color}" stroke-width="{number(pen.width)}"/>
+
+        """
+    }
     :words(words) => {
       (x, y) = (number(words.at.x), number(words.at.y))
+      rotation: Text? = if words.turn == 0.0 {
+        none
+      } else {
+        "rotate({number(360.0 * words.turn)} {x} {y})"
+      }
+
       """
-        <text x="{x}" y="{y}" font-size="{number(words.font.size)}" font-weight="{words.font.weight}" fill="{words.ink.color}">{words.text}</text>
+        <text x="{x}" y="{y}" transform="{rotation}" font-size="{number(words.font.size)}" font-weight="{words.font.weight}" fill="{words.ink.color}">{words.text}</text>
 
         """
     }

@@ -1,5 +1,7 @@
 // A track is the strip of card that one scale is drawn on.
-import ./drawings { Point, Shape }
+import math { tau }
+import ./drawings { Font, Point, Shape }
+import ./grades { Grade }
 import ./scales { Offset, full_length }
 import ./sizes { Extent, MinGap }
 import ./stretches { Gap }
@@ -10,10 +12,11 @@ pub const breadth = 7.2
 // The distance from the spine to the near side of the labels.
 pub const label_height = 3.8
 
-// The line that the ticks stand on.
-pub type Spine = line(start: Point, length: Extent)
+// The line that the ticks stand on. A ring starts at its top, and runs clockwise.
+pub type Spine = line(start: Point, length: Extent) | ring(center: Point, radius: F64)
 
-// The way that the ticks point, as someone who reads the numerals sees it.
+// The way that the ticks point, as someone who reads the numerals sees it. Above a ring is
+// outside it.
 pub table Side | sign: F64 {
   above        | 1.0
   below        | -1.0
@@ -37,24 +40,51 @@ pub fn Track.point(self, along: F64, height: F64) -> Point {
       x: start.x + along * F64(length),
       y: start.y - height * @side.sign,
     }
+    :ring(center, radius) => {
+      reach = radius + height * @side.sign
+      Point { x: center.x + reach * (tau * along).sin(), y: center.y - reach * (tau * along).cos() }
+    }
   }
 }
 
-// The length of the scale where its labels are.
+// How far text is turned there, so that it's upright beside its tick.
+pub fn Track.turn(self, along: F64) -> F64 {
+  if @spine is :ring(_, _) { along } else { 0.0 }
+}
+
+// Text stands on its baseline, which is its far side if it's below the ticks.
+pub fn Track.baseline(self, font: Font) -> F64 {
+  label_height + if @side is :below { font.cap_height() } else { 0.0 }
+}
+
+// The length of the scale where its labels are. On a ring, that's at their inner side.
 pub fn Track.lane_length(self) -> F64 {
   match @spine {
     :line(_, length) => F64(length)
+    :ring(_, radius) => tau * (radius + @baseline(:numeral) * @side.sign)
   }
 }
 
-pub fn Track.gap(self, min_gap: MinGap) -> Gap {
+// The ticks of a ring draw together toward its center, so the gap is kept at their inner ends.
+// Returns none if the ring is narrower than the gap.
+pub fn Track.gap(self, min_gap: MinGap) -> Gap? {
   match @spine {
     :line(_, length) => sizes.gap_on_line(min_gap, length)
+    :ring(_, radius) => {
+      inner_end = if @side is :above { @foot() } else { -Grade.tallest.height }
+      sizes.gap_on_circle(min_gap, radius + inner_end)
+    }
   }
 }
 
 pub fn Track.spine_shape(self) -> Shape {
   match @spine {
     :line(_, _) => :line(:spine, @point(0.0, 0.0), @point(1.0, 0.0))
+    :ring(center, radius) => :circle(:spine, center, radius)
   }
+}
+
+// A ring's starting mark is its end mark too.
+pub fn Track.marks(self) -> List<Offset> {
+  if @spine is :ring(_, _) { [0] } else { [0, full_length] }
 }

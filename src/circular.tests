@@ -1,0 +1,75 @@
+import math { tau }
+import ./inspection { is_close, shapes_of, ticks_of, words_of }
+
+type UsualDiameter = sizes.Mm where 70 <= it <= 400
+type UsualGap = sizes.Mm where 0.3 <= it <= 2
+
+const usual = Rule { diameter: 150, min_gap: 0.5, base: [:l, :a, :d], dial: [:c, :ci, :s] }
+
+// The part of a turn clockwise from the top, and the distance from the center.
+fn polar(part: Part, point: Point) -> (F64, F64) {
+  (x, y) = (point.x - part.width / 2.0, part.height / 2.0 - point.y)
+  ((x.atan2(y) / tau).floor_mod(1.0), x.hypot(y))
+}
+
+fn distance(a: Point, b: Point) -> F64 { (a.x - b.x).hypot(a.y - b.y) }
+
+test "on either disc, a scale starts at the top, and keeps the gap all the way around" (
+  scale: Scale,
+  diameter: UsualDiameter,
+  min_gap: UsualGap,
+) {
+  for part in Rule { diameter, min_gap, base: [scale], dial: [scale] }.parts()[..2] {
+    expect polar(part, ticks_of(part, scale)[0].1).0 == 0.0
+    ticks = ticks_of(part, scale).sorted_by(((foot, _)) => polar(part, foot).0)
+    for i, (foot, tip) in ticks {
+      (next_foot, next_tip) = ticks[(i + 1) % ticks.size]
+      expect min(distance(foot, next_foot), distance(tip, next_tip)) > F64(min_gap) - 0.000001
+    }
+  }
+}
+
+test "no two labels overlap, even across the starting mark" (
+  scale: Scale,
+  diameter: UsualDiameter,
+) {
+  for part in Rule { diameter, min_gap: 0.5, base: [scale], dial: [scale] }.parts()[..2] {
+    row = words_of(shapes_of(part, scale)).sorted_by(words => polar(part, words.at).0)
+    expect row.count(words => words.text == scale.title()) == 1
+    for i, words in row {
+      next = row[(i + 1) % row.size]
+      widths = words.font.width_of(words.text) + next.font.width_of(next.text)
+      expect distance(words.at, next.at) > widths / 2.0
+    }
+  }
+}
+
+test "the facing scales meet at the dial's edge, and agree on where 2 is" {
+  [base, dial, ..] = usual.parts() else panic("a rule has a base and a dial")
+  expect base.width == 150.0
+  expect is_close(polar(base, ticks_of(base, :d)[0].1).1 - 3.3, dial.width / 2.0)
+  expect is_close(polar(dial, ticks_of(dial, :c)[0].1).1 + 3.3, dial.width / 2.0)
+  for (part, scale) in [(base, Scale.d), (dial, Scale.c)] {
+    two = words_of(shapes_of(part, scale)).first_where(words => words.text == "2")
+      else panic("it's there")
+    expect is_close(polar(part, two.at).0, 0.30103) and is_close(two.turn, 0.30103)
+  }
+}
+
+test "the two ends of a scale share one numeral" {
+  dial = usual.parts()[1]
+  for (scale, text) in [(Scale.c, "1"), (Scale.ci, "1"), (Scale.s, "90")] {
+    at_top =
+      words_of(shapes_of(dial, scale)).filter(words => words.turn == 0.0 or words.turn == 1.0)
+    expect at_top.map(words => words.text) == [text]
+  }
+}
+
+test "scales that would reach the fastener are refused, with a diameter that will do" {
+  expect Rule { ..usual, diameter: 104.399 }.parts() fails :too_many_rings(_)
+  expect Rule { ..usual, diameter: 104.4 }.parts().size >= 2
+}
+
+test "a gap that's wider than the ring is refused" {
+  expect Rule { ..usual, min_gap: 200 }.parts() fails :too_crowded(_)
+}
