@@ -1,11 +1,11 @@
 // The parts of a circular rule: a base, and a smaller dial that turns on it around a paper
 // fastener.
 import ./drawings { Part, Point, Shape }
-import ./engraving
+import ./engraving { Style }
 import ./refusals { Refusal }
 import ./scales { Scale }
-import ./sizes { Extent, MinGap }
-import ./tracks { Side, Track, breadth }
+import ./sizes { Extent }
+import ./tracks { Track, breadth }
 
 // The card outside the base's outermost scale.
 const rim = 1.0
@@ -14,7 +14,7 @@ const rim = 1.0
 const hub = 8.0
 
 // Each list of scales goes from the outside in, so the base's last scale faces the dial's first.
-pub data Rule { diameter: Extent, min_gap: MinGap, base: List<Scale>, dial: List<Scale> }
+pub data Rule { diameter: Extent, style: Style, base: List<Scale>, dial: List<Scale> }
 
 pub fn Rule.parts(self) -> List<Part> {
   least_diameter = (2.0 * (rim + F64(@base.size + @dial.size) * breadth + hub)).round_to(3)
@@ -34,7 +34,8 @@ fn Rule.base_part(self) -> Part {
   part.shapes.push(:circle(:spine, center_of(part), @dial_radius()))
   for row, scale in @base.reversed() {
     radius = @dial_radius() + F64(row) * breadth
-    part.shapes.push(@ring(scale, center_of(part), radius, :above, row == 0))
+    track = Track { spine: :ring(center_of(part), radius), side: :above, is_on_edge: row == 0 }
+    engraving.engrave(edit part, scale, track, @style)
   }
 
   part
@@ -44,21 +45,11 @@ fn Rule.dial_part(self) -> Part {
   var part = disc("dial", @dial_radius())
   for row, scale in @dial {
     radius = @dial_radius() - F64(row) * breadth
-    part.shapes.push(@ring(scale, center_of(part), radius, :below, row == 0))
+    track = Track { spine: :ring(center_of(part), radius), side: :below, is_on_edge: row == 0 }
+    engraving.engrave(edit part, scale, track, @style)
   }
 
   part
-}
-
-fn Rule.ring(
-  self,
-  scale: Scale,
-  center: Point,
-  radius: F64,
-  side: Side,
-  is_on_edge: Bool,
-) -> Shape {
-  engraving.engrave(scale, Track { spine: :ring(center, radius), side, is_on_edge }, @min_gap)
 }
 
 fn disc(name: Str, radius: F64) -> Part {

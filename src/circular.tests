@@ -1,10 +1,16 @@
 import math { tau }
+import ./constants { Known }
 import ./inspection { is_close, shapes_of, ticks_of, words_of }
 
 type UsualDiameter = sizes.Mm where 70 <= it <= 400
 type UsualGap = sizes.Mm where 0.3 <= it <= 2
 
-const usual = Rule { diameter: 150, min_gap: 0.5, base: [:l, :a, :d], dial: [:c, :ci, :s] }
+const usual = Rule {
+  diameter: 150,
+  style: Style { min_gap: 0.5 },
+  base: [:l, :a, :d],
+  dial: [:c, :ci, :s],
+}
 
 // The part of a turn clockwise from the top, and the distance from the center.
 fn polar(part: Part, point: Point) -> (F64, F64) {
@@ -19,7 +25,12 @@ test "on either disc, a scale starts at the top, and keeps the gap all the way a
   diameter: UsualDiameter,
   min_gap: UsualGap,
 ) {
-  for part in Rule { diameter, min_gap, base: [scale], dial: [scale] }.parts()[..2] {
+  for part in Rule {
+    diameter,
+    style: Style { min_gap },
+    base: [scale],
+    dial: [scale],
+  }.parts()[..2] {
     expect polar(part, ticks_of(part, scale)[0].1).0 == 0.0
     ticks = ticks_of(part, scale).sorted_by(((foot, _)) => polar(part, foot).0)
     for i, (foot, tip) in ticks {
@@ -33,7 +44,8 @@ test "no two labels overlap, even across the starting mark" (
   scale: Scale,
   diameter: UsualDiameter,
 ) {
-  for part in Rule { diameter, min_gap: 0.5, base: [scale], dial: [scale] }.parts()[..2] {
+  style = Style { min_gap: 0.5, constants: Known.all.map(known => known.constant()) }
+  for part in Rule { diameter, style, base: [scale], dial: [scale] }.parts()[..2] {
     row = words_of(shapes_of(part, scale)).sorted_by(words => polar(part, words.at).0)
     expect row.count(words => words.text == scale.title()) == 1
     for i, words in row {
@@ -71,5 +83,5 @@ test "scales that would reach the fastener are refused, with a diameter that wil
 }
 
 test "a gap that's wider than the ring is refused" {
-  expect Rule { ..usual, min_gap: 200 }.parts() fails :too_crowded(_)
+  expect Rule { ..usual, style: Style { min_gap: 200 } }.parts() fails :too_crowded(_)
 }

@@ -6,17 +6,20 @@ pub table Pen | color: Str | width: F64 | dashes: Str? {
   tick        | "#000"     | 0.15       | none
   spine       | "#000"     | 0.1        | none
   cut         | "#777"     | 0.1        | none
+  pointer     | "#1545b0"  | 0.15       | none
   fold        | "#777"     | 0.15       | "2 1.5"
 }
 
 pub table Ink | color: Str {
   black       | "#000"
   red         | "#c0201a"
+  blue        | "#1545b0"
 }
 
 pub table Font | size: F64 | weight: Str? {
   title        | 2.7       | "bold"
   numeral      | 2.7       | none
+  constant     | 2.4       | none
   small        | 2.0       | none
 }
 
@@ -49,8 +52,15 @@ pub type Shape =
   | words(Words)
   | group(name: Text, List<Shape>)
 
-// One piece of card. Its shapes are measured from its own top left corner.
-pub data Part { name: Text, width: F64, height: F64, shapes: List<Shape> }
+// One piece of card. Its shapes are measured from its own top left corner. `omissions` tells
+// the user what there was no room for.
+pub data Part {
+  name: Text,
+  width: F64,
+  height: F64,
+  shapes: List<Shape>,
+  omissions: List<Text> = [],
+}
 
 // A rectangle to cut out. Its sides run on past the corners, so that a ruler can be laid on them.
 pub fn outline(width: F64, height: F64) -> List<Shape> {

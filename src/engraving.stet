@@ -1,5 +1,6 @@
 // Draws one scale on its track.
-import ./drawings { Shape }
+import ./constants { Constant }
+import ./drawings { Part, Shape }
 import ./grades { Grade }
 import ./graduations
 import ./labels { Labels }
@@ -7,10 +8,13 @@ import ./numerals
 import ./refusals { Refusal }
 import ./scales { Offset, Scale, full_length }
 import ./sizes { MinGap }
-import ./tracks { Track }
+import ./tracks { Track, label_height }
 
-pub fn engrave(scale: Scale, track: Track, min_gap: MinGap) -> Shape {
-  gap = track.gap(min_gap) else fail Refusal.too_crowded(scale)
+// What all the scales of a rule have in common.
+pub data Style { min_gap: MinGap, constants: List<Constant> = [] }
+
+pub fn engrave(edit part: Part, scale: Scale, track: Track, style: Style) {
+  gap = track.gap(style.min_gap) else fail Refusal.too_crowded(scale)
   graduation = graduations.of_scale(scale, gap)
   ticks = graduation.ticks
 
@@ -20,6 +24,16 @@ pub fn engrave(scale: Scale, track: Track, min_gap: MinGap) -> Shape {
     and labels.add_names(scale.title(), scale.formula, numerals.ink_of(scale))
   if not has_room { fail Refusal.no_room_for_numerals(scale) }
   large = numerals.add_large(scale, ticks, edit labels)
+  var pointers = List<Shape>()
+  for constant in style.constants {
+    place = scale.place(constant.offset(scale.curve) else continue)
+    if labels.add_near(constant.name, :constant, :blue, labels.distance(place)) is some(distance) {
+      pointers.extend(pointer(track, place, distance))
+    } else {
+      part.omissions.push("there's no room for {constant.name} on the {scale.title()} scale")
+    }
+  }
+
   small = numerals.add_small(scale, ticks, large, edit labels)
 
   // A tick with a numeral stands out, so that there's no doubt which one is meant.
@@ -37,11 +51,23 @@ pub fn engrave(scale: Scale, track: Track, min_gap: MinGap) -> Shape {
   }
 
   if not track.is_on_edge { shapes.push(track.spine_shape()) }
+  shapes.extend(pointers)
   shapes.extend(labels.shapes)
-  :group("scale {scale.title()}", shapes)
+  part.shapes.push(:group("scale {scale.title()}", shapes))
 }
 
 fn stroke(track: Track, place: Offset, grade: Grade) -> Shape {
   fraction = tracks.fraction(place)
   :line(:tick, track.point(fraction, track.foot()), track.point(fraction, grade.height))
+}
+
+// A constant's pointer starts above the short ticks, so that it isn't counted as one of them. Its
+// top bends toward the name, which may have had to move aside.
+fn pointer(track: Track, place: Offset, name_distance: F64) -> List<Shape> {
+  along = tracks.fraction(place)
+  bend = track.point(along, 3.0)
+  [
+    :line(:pointer, track.point(along, Grade.short.height + 0.2), bend),
+    :line(:pointer, bend, track.point(name_distance / track.lane_length(), label_height - 0.2)),
+  ]
 }

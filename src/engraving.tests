@@ -1,15 +1,21 @@
+import ./constants { Known }
 import ./drawings { Point, Words }
-import ./inspection { is_close, lines_of, words_of }
+import ./inspection { is_close, lines_of, shapes_of, words_of }
 import ./scales { Value }
 import ./sizes { Extent }
 
 type UsualLength = sizes.Mm where 100 <= it <= 1000
 type UsualGap = sizes.Mm where 0.3 <= it <= 2
 
-fn engraved(scale: Scale, length: Extent, min_gap: MinGap = 0.5) -> List<Shape> {
+fn engraved_part(scale: Scale, length: Extent, style: Style) -> Part {
   track = Track { spine: :line(Point { x: 0.0, y: 0.0 }, length), side: :above, is_on_edge: false }
-  :group(_, shapes) = engrave(scale, track, min_gap) else panic("a scale is a group")
-  shapes
+  var part = Part { name: "part", width: F64(length), height: tracks.breadth, shapes: [] }
+  engrave(edit part, scale, track, style)
+  part
+}
+
+fn engraved(scale: Scale, length: Extent, min_gap: MinGap = 0.5) -> List<Shape> {
+  shapes_of(engraved_part(scale, length, Style { min_gap }), scale)
 }
 
 fn left_to_right(shapes: [Shape]) -> List<Words> { words_of(shapes).sorted_by(words => words.at.x) }
@@ -44,7 +50,8 @@ test "a scale that's too short for the numerals at its ends is refused" {
 }
 
 test "no two labels overlap" (scale: Scale, length: UsualLength, min_gap: UsualGap) {
-  row = left_to_right(engraved(scale, length, min_gap))
+  style = Style { min_gap, constants: Known.all.map(known => known.constant()) }
+  row = left_to_right(shapes_of(engraved_part(scale, length, style), scale))
   for i in 1..row.size {
     (left, right) = (row[i - 1], row[i])
     widths = left.font.width_of(left.text) + right.font.width_of(right.text)
@@ -85,4 +92,21 @@ test "each numeral, as it's read, stands at a tick for that value" (
     expect is_close(words.at.x, F64(scale.place(offset)) / 1e9 * F64(length))
     if words.font is :numeral { previous = value }
   }
+}
+
+test "a constant's pointer stays at its value, even if its name has to move aside" {
+  style = Style { min_gap: 0.5, constants: [Constant { name: "g", value: 9.81 }] }
+  for (scale, x) in [(Scale.c, 247.917252), (Scale.ci, 2.082748)] {
+    shapes = shapes_of(engraved_part(scale, 250, style), scale)
+    [(foot, bend), (_, top)] = lines_of(shapes, :pointer) else panic("a pointer is two lines")
+    name = words_of(shapes).first_where(words => words.text == "g") else panic("it has room")
+    expect is_close(foot.x, x) and bend.x == foot.x
+    expect top.x == name.at.x and 0.0 < (name.at.x - x).abs() <= 2.5
+  }
+}
+
+test "a constant that has no room is left out, and reported" {
+  part = engraved_part(:a, 40, Style { min_gap: 0.5, constants: [Known.pi.constant()] })
+  expect lines_of(shapes_of(part, :a), :pointer).is_empty()
+  expect part.omissions == ["there's no room for π on the A scale"]
 }

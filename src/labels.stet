@@ -13,6 +13,9 @@ const overhang = 3.5
 // The distance from a ring's name to its starting mark, which clears a numeral of two digits.
 const ring_title_space = 2.3
 
+// How far a constant's name may move from its pointer, in tenths of a millimeter.
+const max_shift_tenths = 25
+
 pub type Labels { track: Track, lane: Lane, pub readonly shapes: List<Shape> }
 
 pub fn Labels.new(track: Track) -> Labels {
@@ -31,6 +34,20 @@ pub fn Labels.add(edit self, text: Str, font: Font, ink: Ink, distance: F64) -> 
   if not @reserve(font.width_of(text), distance) { return false }
   if text != "" { @draw(text, font, ink, distance) }
   true
+}
+
+// Sets the text as near to a distance as there's room, and returns where that was.
+pub fn Labels.add_near(edit self, text: Str, font: Font, ink: Ink, distance: F64) -> F64? {
+  for tenths in 0..=max_shift_tenths {
+    for sign in [1.0, -1.0] {
+      shifted = distance + sign * F64(tenths) / 10.0
+      if 0.0 <= shifted <= @track.lane_length() and @add(text, font, ink, shifted) {
+        return shifted
+      }
+    }
+  }
+
+  none
 }
 
 // Numbers the marks, of which the first is the one at the scale's low end. A mark whose text is

@@ -3,7 +3,9 @@ import cli
 import io
 import system
 import ./circular
+import ./constants { ConstantList, Known }
 import ./drawings { Part }
+import ./engraving { Style }
 import ./listings
 import ./scales { Scale, ScaleList }
 import ./sheets
@@ -15,6 +17,8 @@ import ./svg
 data Options {
   out: cli.File?,     // save to this file, in place of printing
   gap: MinGap = 0.5,  // the least distance between two ticks
+  // the constants to mark: pi, e, root2, radian, or your own, as in g=9.81
+  constants: ConstantList = ConstantList { constants: [Known.pi.constant(), Known.e.constant()] },
   command: Command,
 }
 
@@ -47,7 +51,10 @@ data Listing {
 }
 
 Options is cli.Cli {
-  out as "-o --out FILE", gap as "-g --gap MM", command as "COMMAND"
+  out as "-o --out FILE",
+  gap as "-g --gap MM",
+  constants as "-c --constants LIST",
+  command as "COMMAND"
 }
 
 Straight is cli.Cli {
@@ -63,39 +70,53 @@ Circular is cli.Cli {
 
 Listing is cli.Cli { length as "-l --length MM" }
 
-fn Straight.rule(self, min_gap: MinGap) -> straight.Rule {
+fn Straight.rule(self, style: Style) -> straight.Rule {
   straight.Rule {
     length: @length,
-    min_gap,
+    style,
     top: @top.scales,
     slide: @slide.scales,
     bottom: @bottom.scales,
   }
 }
 
-fn Circular.rule(self, min_gap: MinGap) -> circular.Rule {
-  circular.Rule { diameter: @diameter, min_gap, base: @base.scales, dial: @dial.scales }
+fn Circular.rule(self, style: Style) -> circular.Rule {
+  circular.Rule { diameter: @diameter, style, base: @base.scales, dial: @dial.scales }
 }
 
-fn picture_of(parts: [Part]) -> Text { svg.of_sheet(sheets.arrange(parts)) }
+// What to print or save, and what to tell the user about it.
+data Output { text: Text, warnings: List<Text> = [] }
 
-fn output_of(command: Command, min_gap: MinGap) -> Text {
+fn picture_of(parts: [Part]) -> Output {
+  Output {
+    text: svg.of_sheet(sheets.arrange(parts)),
+    warnings: parts.flat_map(part => part.omissions),
+  }
+}
+
+fn output_of(command: Command, style: Style) -> Output {
   match command {
-    :straight(options) => picture_of(options.rule(min_gap).parts())
-    :circular(options) => picture_of(options.rule(min_gap).parts())
-    :scales => listings.of_scales()
-    :stretches(scale, listing) => listings.of_stretches(scale, listing.length, min_gap)
-    :ticks(scale, listing) => listings.of_ticks(scale, listing.length, min_gap)
+    :straight(options) => picture_of(options.rule(style).parts())
+    :circular(options) => picture_of(options.rule(style).parts())
+    :scales => Output { text: listings.of_scales() }
+    :stretches(scale, listing) => Output {
+      text: listings.of_stretches(scale, listing.length, style.min_gap),
+    }
+    :ticks(scale, listing) => Output {
+      text: listings.of_ticks(scale, listing.length, style.min_gap),
+    }
   }
 }
 
 fn main() -> u8 {
   options = cli.read<Options>("sliderule") catch e { return cli.report(e) }
-  output = output_of(options.command, options.gap) catch refusal {
+  style = Style { min_gap: options.gap, constants: options.constants.constants }
+  output = output_of(options.command, style) catch refusal {
     return io.report(2, "sliderule: {system.unquoted_line(refusal.message())}")
   }
 
-  io.save_or_print(options.out?.path(), add => add(output)) catch e {
+  for warning in output.warnings { Log.line("sliderule: {system.unquoted_line(warning)}") }
+  io.save_or_print(options.out?.path(), add => add(output.text)) catch e {
     return io.report(1, "sliderule: {e}")
   }
 

@@ -91,3 +91,23 @@ test "circular draws a base of the given diameter, and a dial" with scenarios {
       == "sliderule: that many scales need a --diameter of at least 104.4 mm\n"
   })
 }
+
+test "π and e are marked unless other constants are asked for, whose names are escaped"
+    with scenarios {
+  with_tool(() => {
+    usual = run_command("straight")
+    expect usual.stdout.count(">π<") == 5 and usual.stdout.count(">e<") == 5 and usual.stderr == ""
+    expect run_command("circular").stderr == ""
+    expect not run_command("straight --constants none").stdout.contains("pointer")
+    expect run_command("circular --constants '<&=1.25'").stdout.contains(">&lt;&amp;<")
+    expect refusal_of("straight --constants g=0").contains("--constants has to be")
+  })
+}
+
+test "a rule is still made if a constant has no room, with a warning" with scenarios {
+  with_tool(() => {
+    result = run_command("straight -l 40 --top A --slide C --bottom none -c pi")
+    expect result.exit_code == 0 and result.stdout.ends_with("</svg>\n")
+    expect result.stderr.starts_with("sliderule: there's no room for π on the A scale\n")
+  })
+}

@@ -1,9 +1,9 @@
 // The parts of a straight rule. Its body is a sleeve: a back, with two flaps that fold forward and
 // carry the fixed scales. The slide runs inside it, and shows in the window between the flaps.
-import ./drawings { Part, Point, Shape }
-import ./engraving
+import ./drawings { Part, Point }
+import ./engraving { Style }
 import ./scales { Scale }
-import ./sizes { Extent, MinGap }
+import ./sizes { Extent }
 import ./tracks { Side, Track, breadth }
 
 // The card beyond each end of the scales.
@@ -15,7 +15,7 @@ const clearance = 0.5
 // Each list of scales goes from top to bottom.
 pub data Rule {
   length: Extent,
-  min_gap: MinGap,
+  style: Style,
   top: List<Scale>,
   slide: List<Scale>,
   bottom: List<Scale>,
@@ -38,42 +38,47 @@ fn Rule.body_part(self) -> Part {
   lower_fold = upper_fold + @folded_height()
   height = lower_fold + flap_height(@top)
 
-  var shapes = drawings.outline(@width(), height)
+  var part = card("body", @width(), height)
   for y in [upper_fold, lower_fold] {
-    shapes.push(:line(:fold, Point { x: 0.0, y }, Point { x: @width(), y }))
+    part.shapes.push(:line(:fold, Point { x: 0.0, y }, Point { x: @width(), y }))
   }
 
   for row, scale in @bottom {
-    shapes.push(@row(scale, F64(row) * breadth, :below, row == 0))
+    engraving.engrave(edit part, scale, @track(F64(row) * breadth, :below, row == 0), @style)
   }
 
   for row, scale in @top.reversed() {
-    shapes.push(@row(scale, height - F64(row) * breadth, :above, row == 0))
+    track = @track(height - F64(row) * breadth, :above, row == 0)
+    engraving.engrave(edit part, scale, track, @style)
   }
 
-  Part { name: "body", width: @width(), height, shapes }
+  part
 }
 
 fn Rule.slide_part(self) -> Part {
-  height = @folded_height() - 2.0 * clearance
   window_top = flap_height(@top) - clearance
 
   // The first scale faces the top flap, unless it's the only one and the bottom flap needs it.
   faces_top = @slide.size > 1 or @bottom.is_empty()
-  var shapes = drawings.outline(@width(), height)
+  var part = card("slide", @width(), @folded_height() - 2.0 * clearance)
   for row, scale in @slide {
-    if row == 0 and faces_top {
-      shapes.push(@row(scale, window_top, :below, true))
+    track = if row == 0 and faces_top {
+      @track(window_top, :below, true)
     } else {
-      shapes.push(@row(scale, window_top + F64(row + 1) * breadth, :above, row == @slide.size - 1))
+      @track(window_top + F64(row + 1) * breadth, :above, row == @slide.size - 1)
     }
+
+    engraving.engrave(edit part, scale, track, @style)
   }
 
-  Part { name: "slide", width: @width(), height, shapes }
+  part
 }
 
 // Every scale starts at the same margin, which is what lines up their starting marks.
-fn Rule.row(self, scale: Scale, y: F64, side: Side, is_on_edge: Bool) -> Shape {
-  track = Track { spine: :line(Point { x: margin, y }, @length), side, is_on_edge }
-  engraving.engrave(scale, track, @min_gap)
+fn Rule.track(self, y: F64, side: Side, is_on_edge: Bool) -> Track {
+  Track { spine: :line(Point { x: margin, y }, @length), side, is_on_edge }
+}
+
+fn card(name: Str, width: F64, height: F64) -> Part {
+  Part { name, width, height, shapes: drawings.outline(width, height) }
 }

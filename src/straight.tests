@@ -5,7 +5,7 @@ type UsualGap = sizes.Mm where 0.3 <= it <= 2
 
 const classic = Rule {
   length: 250,
-  min_gap: 0.5,
+  style: Style { min_gap: 0.5 },
   top: [:k, :a],
   slide: [:b, :ci, :c],
   bottom: [:d, :l],
@@ -16,7 +16,13 @@ test "on either part, a scale starts at the margin, has its length, and keeps th
   length: UsualLength,
   min_gap: UsualGap,
 ) {
-  for part in Rule { length, min_gap, top: [], slide: [scale], bottom: [scale] }.parts() {
+  for part in Rule {
+    length,
+    style: Style { min_gap },
+    top: [],
+    slide: [scale],
+    bottom: [scale],
+  }.parts() {
     places = ticks_of(part, scale).map(((foot, _)) => foot.x).sorted_by(x => x)
     expect places[0] == 15.0 and is_close(places[places.size - 1], 15.0 + F64(length))
     for i in 1..places.size { expect places[i] - places[i - 1] > F64(min_gap) - 0.000001 }
