@@ -2,6 +2,7 @@
 // fastener.
 import ./drawings { Part, Point, Shape }
 import ./engraving { Style }
+import ./guides
 import ./refusals { Refusal }
 import ./scales { Scale }
 import ./sizes { Extent }
@@ -13,6 +14,11 @@ const rim = 1.0
 // The radius that's kept clear for the fastener's head.
 const hub = 8.0
 
+const steps = """
+  Cut along the gray lines, with most care around the dial. Pierce each part exactly at its cross.
+  Lay the dial on the base and the cursor on the dial, and join them with a paper fastener.
+  """
+
 // Each list of scales goes from the outside in, so the base's last scale faces the dial's first.
 pub data Rule { diameter: Extent, style: Style, base: List<Scale>, dial: List<Scale> }
 
@@ -20,7 +26,8 @@ pub fn Rule.parts(self) -> List<Part> {
   least_diameter = (2.0 * (rim + F64(@base.size + @dial.size) * breadth + hub)).round_to(3)
   if F64(@diameter) < least_diameter { fail Refusal.too_many_rings(least_diameter) }
 
-  [@base_part(), @dial_part()]
+  guide = guides.assembly(steps, @base, @dial, F64(@diameter))
+  [@base_part(), @dial_part(), @cursor_part(), guide]
 }
 
 fn Rule.base_radius(self) -> F64 { F64(@diameter) / 2.0 }
@@ -50,6 +57,37 @@ fn Rule.dial_part(self) -> Part {
   }
 
   part
+}
+
+// An arm whose left edge points straight away from the pivot, and so crosses each ring at one
+// place.
+fn Rule.cursor_part(self) -> Part {
+  (around_pivot, arm_width, handle) = (6.0, 9.0, 6.0)
+  center = Point { x: around_pivot, y: @base_radius() + handle }
+  (width, height) = (center.x + arm_width, center.y + around_pivot)
+  shoulder = center.y - around_pivot
+  corners = [
+    (center.x, 0.0),
+    (width, 0.0),
+    (width, height),
+    (0.0, height),
+    (0.0, shoulder),
+    (center.x, shoulder),
+  ].map(((x, y)) => Point { x, y })
+
+  var shapes = pivot(center)
+  for i, corner in corners {
+    shapes.push(:line(:cut, corner, corners[(i + 1) % corners.size]))
+  }
+
+  shapes.push(
+    guides.caption(
+      "read along this edge",
+      Point { x: center.x + 2.0, y: shoulder / 2.0 },
+      reads_down: true,
+    )
+  )
+  Part { name: "cursor", width, height, shapes }
 }
 
 fn disc(name: Str, radius: F64) -> Part {

@@ -1,6 +1,6 @@
 import math { tau }
 import ./constants { Known }
-import ./inspection { is_close, shapes_of, ticks_of, words_of }
+import ./inspection { is_close, lines_of, shapes_of, ticks_of, words_of }
 
 type UsualDiameter = sizes.Mm where 70 <= it <= 400
 type UsualGap = sizes.Mm where 0.3 <= it <= 2
@@ -84,4 +84,15 @@ test "scales that would reach the fastener are refused, with a diameter that wil
 
 test "a gap that's wider than the ring is refused" {
   expect Rule { ..usual, style: Style { min_gap: 200 } }.parts() fails :too_crowded(_)
+}
+
+test "the cursor has an edge in line with its pivot, that crosses every ring" {
+  cursor = usual.parts()[2]
+  :circle(_, pivot_at, _) = cursor.shapes[0] else panic("the pivot is drawn first")
+  expect lines_of(cursor.shapes, :cut).any(((inner, outer)) => {
+    inner.x == pivot_at.x
+      and outer.x == pivot_at.x
+      and distance(inner, pivot_at) <= hub
+      and distance(outer, pivot_at) >= 75.0
+  })
 }

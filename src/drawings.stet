@@ -13,6 +13,7 @@ pub table Pen | color: Str | width: F64 | dashes: Str? {
 pub table Ink | color: Str {
   black       | "#000"
   red         | "#c0201a"
+  gray        | "#777"
   blue        | "#1545b0"
 }
 
@@ -20,6 +21,7 @@ pub table Font | size: F64 | weight: Str? {
   title        | 2.7       | "bold"
   numeral      | 2.7       | none
   constant     | 2.4       | none
+  prose        | 2.4       | none
   small        | 2.0       | none
 }
 
@@ -42,9 +44,16 @@ fn width_in_ems(character: Char) -> F64 {
   }
 }
 
-// `at` is the middle of the text's baseline, and `turn` is the part of a full turn by which the
-// text is rotated clockwise about it.
-pub data Words { text: Text, font: Font, ink: Ink, at: Point, turn: F64 = 0.0 }
+// `at` is the middle or the start of the text's baseline, and `turn` is the part of a full turn by
+// which the text is rotated clockwise about it.
+pub data Words {
+  text: Text,
+  font: Font,
+  ink: Ink,
+  at: Point,
+  turn: F64 = 0.0,
+  is_centered: Bool = true,
+}
 
 pub type Shape =
   | line(Pen, Point, Point)

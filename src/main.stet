@@ -39,7 +39,7 @@ data Straight {
     not (top.scales.is_empty() and bottom.scales.is_empty()), "--top or --bottom needs a scale"
 
 data Circular {
-  diameter: Extent = 150,                                 // the diameter of the base
+  diameter: Extent = 140,                                 // the diameter of the base
   base: ScaleList = ScaleList { scales: [:l, :a, :d] },   // the fixed scales, from the outside in
   dial: ScaleList = ScaleList { scales: [:c, :ci, :s] },  // the turning scales, from the outside in
 }

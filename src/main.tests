@@ -57,7 +57,7 @@ test "a scale that's unknown, or a size that's out of range, is refused" with sc
 test "straight prints an SVG at its true size, or saves the same one" with scenarios {
   with_tool(() => {
     printed = run_command("straight --length 100 --top none --slide c --bottom D").stdout
-    expect printed.contains(`width="140mm" height="78.6mm" viewBox="0 0 140 78.6"`)
+    expect printed.contains(`width="140mm" height="122.3mm" viewBox="0 0 140 122.3"`)
     expect run_command("straight -l 100 --top none --slide c --bottom D -o rule.svg")
       == CommandResult {}
     expect read_file("rule.svg") == printed
@@ -109,5 +109,19 @@ test "a rule is still made if a constant has no room, with a warning" with scena
     result = run_command("straight -l 40 --top A --slide C --bottom none -c pi")
     expect result.exit_code == 0 and result.stdout.ends_with("</svg>\n")
     expect result.stderr.starts_with("sliderule: there's no room for π on the A scale\n")
+  })
+}
+
+test "the guide tells how to multiply only on a rule that has C and D" with scenarios {
+  with_tool(() => {
+    expect run_command("circular").stdout.contains("multiply,")
+    expect not run_command("circular --dial B").stdout.contains("multiply,")
+  })
+}
+
+test "the usual rules fit on a sheet of A4" with scenarios {
+  with_tool(() => {
+    expect run_command("straight").stdout.contains(`width="290mm" height="199.1mm"`)
+    expect run_command("circular").stdout.contains(`width="150mm" height="268.9mm"`)
   })
 }

@@ -2,6 +2,7 @@
 // carry the fixed scales. The slide runs inside it, and shows in the window between the flaps.
 import ./drawings { Part, Point }
 import ./engraving { Style }
+import ./guides
 import ./scales { Scale }
 import ./sizes { Extent }
 import ./tracks { Side, Track, breadth }
@@ -12,6 +13,19 @@ const margin = 15.0
 // How much narrower the slide is than the sleeve, on each side.
 const clearance = 0.5
 
+const strap_width = 5.0
+const cursor_width = 10.0
+
+// The end of the cursor that's glued under its other end.
+const cursor_tab = 12.0
+
+const steps = """
+  Cut along the solid gray lines, with most care where ticks cross them. Fold the body's flaps away
+  from you along the dashes, and turn it over: the flaps are the front. Lay the slide under them,
+  with its scales in the window. Glue a strap across each end, to both flaps but not to the slide.
+  Wrap the cursor around the rule, glue its end onto its tab, and read along either of its edges.
+  """
+
 // Each list of scales goes from top to bottom.
 pub data Rule {
   length: Extent,
@@ -21,7 +35,10 @@ pub data Rule {
   bottom: List<Scale>,
 }
 
-pub fn Rule.parts(self) -> List<Part> { [@body_part(), @slide_part()] }
+pub fn Rule.parts(self) -> List<Part> {
+  guide = guides.assembly(steps, @top + @bottom, @slide, @width())
+  [@body_part(), @slide_part(), @cursor_part(), @straps_part(), guide]
+}
 
 fn Rule.width(self) -> F64 { F64(@length) + 2.0 * margin }
 
@@ -42,6 +59,17 @@ fn Rule.body_part(self) -> Part {
   for y in [upper_fold, lower_fold] {
     part.shapes.push(:line(:fold, Point { x: 0.0, y }, Point { x: @width(), y }))
   }
+
+  for (start, end) in [(0.0, upper_fold), (lower_fold, height)] {
+    for x in [strap_width / 2.0, @width() - strap_width / 2.0] {
+      part.shapes.push(
+        guides.caption("glue", Point { x, y: (start + end) / 2.0 }, reads_down: true)
+      )
+    }
+  }
+
+  back_corner = Point { x: margin, y: upper_fold + 1.0 }
+  part.shapes.extend(guides.legend(@top + @slide + @bottom, back_corner, F64(@length)))
 
   for row, scale in @bottom {
     engraving.engrave(edit part, scale, @track(F64(row) * breadth, :below, row == 0), @style)
@@ -69,6 +97,32 @@ fn Rule.slide_part(self) -> Part {
     }
 
     engraving.engrave(edit part, scale, track, @style)
+  }
+
+  part
+}
+
+// A band that goes around the rule, with enough slack to slide.
+fn Rule.cursor_part(self) -> Part {
+  side = @folded_height() + 2.0 * clearance
+  var part = card("cursor", cursor_tab + 2.0 * side, cursor_width)
+  for x in [cursor_tab, cursor_tab + side] {
+    part.shapes.push(:line(:fold, Point { x, y: 0.0 }, Point { x, y: cursor_width }))
+  }
+
+  y = cursor_width / 2.0
+  part.shapes.push(guides.caption("tab", Point { x: cursor_tab / 2.0, y }))
+  part.shapes.push(guides.caption("cursor", Point { x: cursor_tab + side / 2.0, y }))
+  part
+}
+
+// Two strips, end to end, that hold the flaps down.
+fn Rule.straps_part(self) -> Part {
+  strap = @folded_height()
+  var part = card("straps", 2.0 * strap, strap_width)
+  part.shapes.push(:line(:cut, Point { x: strap, y: 0.0 }, Point { x: strap, y: strap_width }))
+  for x in [0.5 * strap, 1.5 * strap] {
+    part.shapes.push(guides.caption("strap", Point { x, y: strap_width / 2.0 }))
   }
 
   part

@@ -1,4 +1,4 @@
-import ./inspection { is_close, lines_of, ticks_of }
+import ./inspection { is_close, lines_of, shapes_of, ticks_of, words_of }
 
 type UsualLength = sizes.Mm where 100 <= it <= 600
 type UsualGap = sizes.Mm where 0.3 <= it <= 2
@@ -22,7 +22,7 @@ test "on either part, a scale starts at the margin, has its length, and keeps th
     top: [],
     slide: [scale],
     bottom: [scale],
-  }.parts() {
+  }.parts()[..2] {
     places = ticks_of(part, scale).map(((foot, _)) => foot.x).sorted_by(x => x)
     expect places[0] == 15.0 and is_close(places[places.size - 1], 15.0 + F64(length))
     for i in 1..places.size { expect places[i] - places[i - 1] > F64(min_gap) - 0.000001 }
@@ -58,4 +58,26 @@ test "once the body is folded around the slide, facing scales meet at the flaps'
 test "a slide's only scale faces the flap that has scales" {
   expect spine_of(Rule { ..classic, slide: [:c] }.parts()[1], :c).1
   expect not spine_of(Rule { ..classic, slide: [:b], bottom: [] }.parts()[1], :b).1
+}
+
+test "the cursor goes around the folded rule, and each strap goes across it" {
+  [body, _, cursor, straps, _] = classic.parts() else panic("a rule has five parts")
+  [(upper, _), (lower, _)] = lines_of(body.shapes, :fold) else panic("a body has two folds")
+  [(first, _), (second, _)] = lines_of(cursor.shapes, :fold) else panic("a cursor has two folds")
+  expect is_close(second.x - first.x, lower.y - upper.y + 1.0)
+  expect is_close(cursor.width - second.x, second.x - first.x)
+  expect is_close(straps.width, 2.0 * (lower.y - upper.y))
+}
+
+test "no text leaves its part, or goes under a strap" (scale: Scale, length: UsualLength) {
+  parts = Rule { ..classic, length, top: [scale], slide: [scale] }.parts()
+  for part in parts {
+    clear = if part.name == "body" { 5.0 } else { 0.0 }
+    scale_words = if part.name == "body" { words_of(shapes_of(part, scale)) } else { [] }
+    for words in scale_words + words_of(part.shapes).filter(words => words.text != "glue") {
+      width = words.font.width_of(words.text)
+      left = if words.is_centered { words.at.x - width / 2.0 } else { words.at.x }
+      expect clear <= left and left + width <= part.width - clear and 0.0 < words.at.y < part.height
+    }
+  }
 }

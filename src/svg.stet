@@ -44,6 +44,7 @@ fn element(shape: Shape) -> Html {
     }
     :words(words) => {
       (x, y) = (number(words.at.x), number(words.at.y))
+      anchor: Text? = if words.is_centered { none } else { "start" }
       rotation: Text? = if words.turn == 0.0 {
         none
       } else {
@@ -51,7 +52,7 @@ fn element(shape: Shape) -> Html {
       }
 
       """
-        <text x="{x}" y="{y}" transform="{rotation}" font-size="{number(words.font.size)}" font-weight="{words.font.weight}" fill="{words.ink.color}">{words.text}</text>
+        <text x="{x}" y="{y}" transform="{rotation}" text-anchor="{anchor}" font-size="{number(words.font.size)}" font-weight="{words.font.weight}" fill="{words.ink.color}">{words.text}</text>
 
         """
     }
