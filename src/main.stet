@@ -7,6 +7,7 @@ import ./constants { ConstantList, Known }
 import ./drawings { Part }
 import ./engraving { Style }
 import ./listings
+import ./refusals { Refusal }
 import ./scales { Scale, ScaleList }
 import ./sheets
 import ./sizes { Extent, MinGap }
@@ -30,18 +31,20 @@ type Command =
   | ticks(scale: Scale, Listing)      // list the ticks of a straight scale, with their places
 
 data Straight {
-  length: Extent = 250,                                        // the length of the scales
-  top: ScaleList = ScaleList { scales: [:k, :a] },             // the fixed scales above the slide
+  length: Extent = 250,  // the length of the scales
+  top: ScaleList = ScaleList { scales: [:k, :a] },  // the fixed scales above the slide
   slide: ScaleList = ScaleList { scales: [:b, :s, :ci, :c] },  // the sliding scales
-  bottom: ScaleList = ScaleList { scales: [:d, :l] },          // the fixed scales below the slide
+  bottom: ScaleList = ScaleList { scales: [:d, :l] },  // the fixed scales below the slide
+  part: List<Text>,  // draw only this part: body, slide, cursor, straps or guide
 }
   where not slide.scales.is_empty(), "--slide needs a scale",
     not (top.scales.is_empty() and bottom.scales.is_empty()), "--top or --bottom needs a scale"
 
 data Circular {
-  diameter: Extent = 140,                                 // the diameter of the base
-  base: ScaleList = ScaleList { scales: [:l, :a, :d] },   // the fixed scales, from the outside in
+  diameter: Extent = 140,  // the diameter of the base
+  base: ScaleList = ScaleList { scales: [:l, :a, :d] },  // the fixed scales, from the outside in
   dial: ScaleList = ScaleList { scales: [:c, :ci, :s] },  // the turning scales, from the outside in
+  part: List<Text>,  // draw only this part: base, dial, cursor or guide
 }
   where not base.scales.is_empty(), "--base needs a scale",
     not dial.scales.is_empty(), "--dial needs a scale"
@@ -61,11 +64,15 @@ Straight is cli.Cli {
   length as "-l --length MM",
   top as "--top SCALES",
   slide as "--slide SCALES",
-  bottom as "--bottom SCALES"
+  bottom as "--bottom SCALES",
+  part as "-p --part NAME"
 }
 
 Circular is cli.Cli {
-  diameter as "-d --diameter MM", base as "--base SCALES", dial as "--dial SCALES"
+  diameter as "-d --diameter MM",
+  base as "--base SCALES",
+  dial as "--dial SCALES",
+  part as "-p --part NAME"
 }
 
 Listing is cli.Cli { length as "-l --length MM" }
@@ -87,7 +94,11 @@ fn Circular.rule(self, style: Style) -> circular.Rule {
 // What to print or save, and what to tell the user about it.
 data Output { text: Text, warnings: List<Text> = [] }
 
-fn picture_of(parts: [Part]) -> Output {
+// Draws the parts that are named, or all of them if none is.
+fn picture_of(all_parts: [Part], names: [Text]) -> Output {
+  known = all_parts.map(part => part.name)
+  if names.any(name => not known.has(name)) { fail Refusal.unknown_part(known) }
+  parts = all_parts.filter(part => names.is_empty() or names.has(part.name))
   Output {
     text: svg.of_sheet(sheets.arrange(parts)),
     warnings: parts.flat_map(part => part.omissions),
@@ -96,8 +107,8 @@ fn picture_of(parts: [Part]) -> Output {
 
 fn output_of(command: Command, style: Style) -> Output {
   match command {
-    :straight(options) => picture_of(options.rule(style).parts())
-    :circular(options) => picture_of(options.rule(style).parts())
+    :straight(options) => picture_of(options.rule(style).parts(), options.part)
+    :circular(options) => picture_of(options.rule(style).parts(), options.part)
     :scales => Output { text: listings.of_scales() }
     :stretches(scale, listing) => Output {
       text: listings.of_stretches(scale, listing.length, style.min_gap),

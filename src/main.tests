@@ -125,3 +125,16 @@ test "the usual rules fit on a sheet of A4" with scenarios {
     expect run_command("circular").stdout.contains(`width="150mm" height="268.9mm"`)
   })
 }
+
+test "parts can be drawn by themselves, for a rule that's too large for one sheet" with scenarios {
+  with_tool(() => {
+    expect run_command("circular -d 190 --part base").stdout
+      .contains(`width="200mm" height="200mm"`)
+    printed = run_command("straight -p slide -p cursor").stdout
+    expect printed.count("<g id=") == 2
+      and printed.contains(`id="slide"`)
+      and printed.contains(`id="cursor"`)
+    expect refusal_of("circular --part slide")
+      == "sliderule: --part has to be one of base, dial, cursor, guide\n"
+  })
+}

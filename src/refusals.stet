@@ -5,6 +5,7 @@ pub type Refusal =
   | too_crowded(Scale)
   | no_room_for_numerals(Scale)
   | too_many_rings(least_diameter: F64)
+  | unknown_part(known: List<Text>)
 
 pub fn Refusal.message(self) -> Text {
   match self {
@@ -14,5 +15,6 @@ pub fn Refusal.message(self) -> Text {
       "the {scale.title()} scale is too short for its numerals. Make the rule larger"
     :too_many_rings(least_diameter) =>
       "that many scales need a --diameter of at least {least_diameter} mm"
+    :unknown_part(known) => "--part has to be one of {known.join(", ")}"
   }
 }
