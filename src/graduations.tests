@@ -1,4 +1,5 @@
 import ./scales { full_length }
+import ./sizes
 
 // From 0.5 mm in 2.5 m to 2 mm in 100 mm.
 type UsualGap = Int where 200_000 <= it <= 20_000_000
@@ -81,4 +82,9 @@ test "no tick crowds a mark, and no end of a scale is left bare" (curve: Curve, 
   for distance in [ticks[0].offset, full_length - ticks[ticks.size - 1].offset] {
     expect distance == 0 or gap <= distance < 5 * gap
   }
+}
+
+test "the finest step is too fine for even the largest rule, so no finer one is missed" {
+  gap = sizes.gap_on_circle(0.2, 5000.0) else panic("the circle is wider than the gap")
+  expect graduated(each(Curve.all), gap).stretches.all(stretch => stretch.step > stretches.steps[0])
 }

@@ -81,3 +81,21 @@ test "no text leaves its part, or goes under a strap" (scale: Scale, length: Usu
     }
   }
 }
+
+type ShortLength = sizes.Mm where 0 < it <= 120
+type AnyGap = sizes.Mm where 0.2 <= it <= 40
+
+test "however cramped it is, a rule is made or refused" (
+  scale: Scale,
+  length: ShortLength,
+  min_gap: AnyGap,
+) {
+  rule = Rule { length, style: Style { min_gap }, top: [], slide: [scale], bottom: [scale] }
+  parts = rule.parts() catch refusal {
+    expect refusal == :too_crowded(scale) or refusal == :no_room_for_numerals(scale)
+    return
+  }
+
+  places = ticks_of(parts[1], scale).map(((foot, _)) => foot.x).sorted_by(x => x)
+  for i in 1..places.size { expect places[i] - places[i - 1] > F64(min_gap) - 0.000001 }
+}
