@@ -27,6 +27,23 @@ pub spec fn are_in_place(curve: Curve, ticks: [Tick]) -> Bool {
   every tick in ticks { curve.offset(tick.value) == tick.offset }
 }
 
+// The values that a stretch's first so many steps land on.
+pub spec fn landings(stretch: Stretch, count: Int) -> [Int] {
+  range_list(0, count).map(i => stretch.low.units + stretch.step.units * (i + 1))
+}
+
+pub spec fn all_landings(stretch: Stretch) -> [Int] {
+  if stretch.step <= 0 { return [] }
+  landings(stretch, (stretch.high.units - stretch.low.units) / stretch.step.units)
+}
+
+// The ticks are the scale's lowest value, and then each step of each stretch, and nothing else.
+pub spec fn are_ticks_of(lowest: Value, chain: [Stretch], ticks: [Tick]) -> Bool {
+  values_of(ticks) == [lowest.units] + chain.flat_map(stretch => all_landings(stretch))
+}
+
+pub spec fn values_of(ticks: [Tick]) -> [Int] { ticks.map(tick => tick.value.units) }
+
 // Returns none if the gap is too wide for the scale.
 pub fn graduate(curve: Curve, gap: Gap) -> Graduation? {
   claim if result is some(graduation) {
@@ -37,6 +54,11 @@ pub fn graduate(curve: Curve, gap: Gap) -> Graduation? {
 
   claim if result is some(graduation) {
     are_distinct_and_clear(gap, graduation.ticks) and are_in_place(curve, graduation.ticks)
+  }
+
+  claim if result is some(graduation) {
+    graduation.stretches.size > 0
+      and are_ticks_of(graduation.stretches[0].low, graduation.stretches, graduation.ticks)
   }
 
   chain = subdivide(curve, gap, try breaks.choose(curve, gap))
@@ -77,11 +99,12 @@ fn ticks_of(curve: Curve, gap: Gap, chain: [Stretch]) -> List<Tick> {
   }
 
   claim are_distinct_and_clear(gap, result) and are_in_place(curve, result)
+  claim are_ticks_of(chain[0].low, chain, result)
 
   var ticks: List<Tick> = [tick_at(curve, chain[0].low)]
   for at, stretch in chain {
     invariant are_distinct_and_clear(gap, ticks) and are_in_place(curve, ticks)
-    invariant ticks.size > 0
+    invariant ticks.size > 0 and are_ticks_of(chain[0].low, chain[..at], ticks)
     invariant ticks[ticks.size - 1].value == if at == 0 { chain[0].low } else { chain[at - 1].high }
 
     add_ticks(curve, gap, stretch, edit ticks)
@@ -97,8 +120,10 @@ fn add_ticks(curve: Curve, gap: Gap, stretch: Stretch, edit ticks: List<Tick>) {
   proved require are_distinct_and_clear(gap, ticks) and are_in_place(curve, ticks)
   claim ticks.size > 0 and ticks[ticks.size - 1].value == stretch.high
   claim are_distinct_and_clear(gap, ticks) and are_in_place(curve, ticks)
+  claim values_of(ticks) == values_of(old ticks) + all_landings(stretch)
 
   for i in 0..stretch.divisions() {
+    invariant values_of(ticks) == values_of(old ticks) + landings(stretch, i)
     invariant ticks.size > 0 and ticks[ticks.size - 1].value == stretch.low + stretch.step * i
     invariant are_distinct_and_clear(gap, ticks) and are_in_place(curve, ticks)
 
