@@ -14,3 +14,24 @@
    belongs, so the finished rule gives right answers.
 5. A numeral stands at the tick that it names, and no two labels of a scale overlap.
 6. The parts fit together once they're cut out, and print at the size that was asked for.
+
+## Other rules
+- A stretch begins and ends at round numbers, or at the last tick before an end that isn't one. Of
+  the ways to break a scale, the one with the most ticks wins, and then the one with the fewest
+  stretches.
+- A subdivision has to divide its stretch evenly. Ticks may be exactly the minimum gap apart.
+- The gap is measured between the middles of ticks. On a ring it's a straight line, at the radius of
+  the innermost end of any tick, so C and D on one wheel may break at different values.
+- A length or a diameter is at most 10 m, and the gap is at least 0.2 mm, since a tick is 0.15 mm
+  wide. Sizes have at most three decimal places.
+- A rule is refused if a scale's round numbers can't be joined by stretches at that gap (which takes
+  a gap of about 3% of the scale or more), if a scale has no room for the numerals at its ends, or
+  if its rings would come within 8 mm of the center.
+- Tick heights and text sizes are the same on a rule of any size. Where numerals would crowd, the
+  less round ones are left out.
+- A ring starts at the top and runs clockwise. Its two ends share one mark, with the lower numeral
+  if that end has one.
+- Constants go on C, D, CI, DI, A and B. One that's off the scale is moved onto it by tens, or on A
+  and B by hundreds. Its pointer isn't a tick, and needn't keep the gap. If its name has no room
+  within 2.5 mm, it's left off that scale, with a warning.
+- The back of a straight rule lists its scales, if the rule is long enough for that.
