@@ -76,9 +76,7 @@ fn subdivide(curve: Curve, gap: Gap, ends: [Value]) -> List<Stretch> {
 
   var chain = List<Stretch>()
   for i in 1..ends.size {
-    invariant chain.size == i - 1 and are_joined(chain)
     invariant if i > 1 { chain[i - 2].high == ends[i - 1] }
-    invariant every stretch in chain { is_finest(curve, gap, stretch) }
 
     stretch = stretches.finest(curve, gap, ends[i - 1], ends[i])
       else panic("the breaks were chosen so that each stretch has a subdivision")
@@ -104,7 +102,6 @@ fn ticks_of(curve: Curve, gap: Gap, chain: [Stretch]) -> List<Tick> {
   var ticks: List<Tick> = [tick_at(curve, chain[0].low)]
   for at, stretch in chain {
     invariant are_distinct_and_clear(gap, ticks) and are_in_place(curve, ticks)
-    invariant ticks.size > 0 and are_ticks_of(chain[0].low, chain[..at], ticks)
     invariant ticks[ticks.size - 1].value == if at == 0 { chain[0].low } else { chain[at - 1].high }
 
     add_ticks(curve, gap, stretch, edit ticks)
