@@ -50,7 +50,7 @@ program works out for the values, in billionths of the scale's length.
   that was asked for, rounded up to a billionth of the length.
 - Each stretch's step divides it evenly and keeps the gap, and no finer step in the program's list
   does both.
-- The room that's set aside for one label in a scale's row never overlaps another's.
+- No room along a scale is given out to two labels. That they're drawn inside it is only tested.
 
 These are only tested:
 
