@@ -1,17 +1,63 @@
 import ./constants { Known }
 import ./drawings { Point, Words }
-import ./inspection { is_close, lines_of, shapes_of, words_of }
+import ./inspection { along, is_at, is_close, lines_of, shapes_of, words_of }
 import ./scales { Value }
 import ./sizes { Extent }
+import ./tracks { Side }
 
 type UsualLength = sizes.Mm where 100 <= it <= 1000
 type UsualGap = sizes.Mm where 0.3 <= it <= 2
 
-fn engraved_part(scale: Scale, length: Extent, style: Style) -> Part {
-  track = Track { spine: :line(Point { x: 0.0, y: 0.0 }, length), side: :above, is_on_edge: false }
-  var part = Part { name: "part", width: F64(length), height: tracks.breadth, shapes: [] }
+fn line(length: Extent, side: Side = :above) -> Track {
+  Track { spine: :line(Point { x: 0.0, y: 0.0 }, length), side, is_on_edge: false }
+}
+
+fn ring(radius: F64, side: Side) -> Track {
+  Track { spine: :ring(Point { x: 30.0, y: 40.0 }, radius), side, is_on_edge: false }
+}
+
+fn engraved_on(track: Track, scale: Scale, style: Style) -> Part {
+  var part = Part { name: "part", width: 0.0, height: 0.0, shapes: [] }
   engrave(edit part, scale, track, style)
   part
+}
+
+fn engraved_part(scale: Scale, length: Extent, style: Style) -> Part {
+  engraved_on(line(length), scale, style)
+}
+
+type Length = sizes.Mm where 1 <= it <= 300
+
+// No ring of a rule is smaller, since it would reach the fastener.
+type Radius = sizes.Mm where 15.2 <= it <= 80
+type Form = straight(Length) | round(Radius)
+type Thousandths = Int where 2 <= it <= 100
+
+// A track from tiny to roomy. Its gap is a share of its length, so that a wide one is as likely to
+// be accepted on a short track as on a long one.
+data Sample { scale: Scale, form: Form, side: Side, is_on_edge: Bool, gap_share: Thousandths }
+
+fn Sample.track(self) -> Track {
+  track = match @form {
+    :straight(length) => line(length, @side)
+    :round(radius) => ring(F64(radius), @side)
+  }
+
+  Track { ..track, is_on_edge: @is_on_edge }
+}
+
+fn Sample.min_gap(self) -> MinGap {
+  length = match @form {
+    :straight(length) => length.units
+    :round(radius) => 6 * radius.units
+  }
+
+  sizes.Mm.units(max(length * @gap_share / 1000, 200))
+}
+
+// Returns none if the scale is refused.
+fn Sample.engraved(self, constants: List<Constant> = []) -> Part? {
+  engraved_on(@track(), @scale, Style { min_gap: @min_gap(), constants }) catch _ { none }
 }
 
 fn engraved(scale: Scale, length: Extent, min_gap: MinGap = 0.5) -> List<Shape> {
@@ -92,6 +138,50 @@ test "each numeral, as it's read, stands at a tick for that value" (
     expect is_close(words.at.x, F64(scale.place(offset)) / 1e9 * F64(length))
     if words.font is :numeral { previous = value }
   }
+}
+
+// The numerals from the scale's low end to its high end, after any at the top of a ring.
+fn rising_numerals(track: Track, scale: Scale, shapes: [Shape]) -> List<Words> {
+  words_of(shapes)
+    .filter(words => words.font is :numeral | :small and words.text != scale.formula)
+    .sorted_by(words => {
+      place = along(track, words.at)
+      is_on_top = track.spine is :ring(_, _) and place == 0.0
+      if scale.is_inverted and not is_on_top { 1.0 - place } else { place }
+    })
+}
+
+fn expect_true_numerals(track: Track, scale: Scale, part: Part) {
+  shapes = shapes_of(part, scale)
+  tips = lines_of(shapes, :tick).map(((_, tip)) => tip)
+  var previous: Value = 0
+  for words in rising_numerals(track, scale, shapes) {
+    value: Value? = if words.text == "e" { none } else { read_numeral(scale, words.text, previous) }
+    offset = if value is some(number) {
+      scale.curve.offset(number) else panic("{words.text} is on the scale")
+    } else {
+      expect words.text == "e" and scale is :ll2 | :ll3
+      if scale is :ll2 { full_length } else { 0 }
+    }
+
+    place = F64(scale.place(offset)) / 1e9
+    expect is_at(track, words.at, place) and tips.any(tip => is_at(track, tip, place))
+    if words.font is :numeral and offset < full_length { previous = value else 0 }
+  }
+}
+
+test "on a ring or a cramped scale too, each numeral reads as its tick's value" (sample: Sample) {
+  if sample.engraved() is some(part) { expect_true_numerals(sample.track(), sample.scale, part) }
+}
+
+test "a last tick that had no room for a large numeral isn't numbered as a tail" {
+  // Its 5 was once written as 1, which is what it adds to the 4 before it.
+  (track, min_gap) = each((ring(17.3, :above), MinGap(3.11)), (ring(26.8, :below), MinGap(4.33)))
+  on_edge = Track { ..track, is_on_edge: true }
+  part = engraved_on(on_edge, :st, Style { min_gap })
+  texts = rising_numerals(on_edge, :st, shapes_of(part, :st)).map(words => words.text)
+  expect texts.join(" ").ends_with(" 3 .5 4 .5 5")
+  expect_true_numerals(on_edge, :st, part)
 }
 
 test "a constant's pointer stays at its value, even if its name has to move aside" {

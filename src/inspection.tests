@@ -1,6 +1,8 @@
 // Helpers that find things in a drawing, for tests.
+import math { tau }
 import ./drawings { Part, Pen, Point, Shape, Words }
 import ./scales { Scale }
+import ./tracks { Track }
 
 pub fn shapes_of(part: Part, scale: Scale) -> List<Shape> {
   for shape in part.shapes {
@@ -26,4 +28,21 @@ pub fn is_close(a: F64, b: F64) -> Bool { (a - b).abs() < 0.000001 }
 
 pub fn words_of(shapes: [Shape]) -> List<Words> {
   shapes.filter_map(shape => if shape is :words(words) { words } else { none })
+}
+
+// How far along a track a point is, as a part of its length. The top of a ring is at 0, and not 1.
+pub fn along(track: Track, point: Point) -> F64 {
+  match track.spine {
+    :line(start, length) => (point.x - start.x) / F64(length)
+    :ring(center, _) => {
+      turn = ((point.x - center.x).atan2(center.y - point.y) / tau).floor_mod(1.0)
+      if turn > 1.0 - 1e-12 { 0.0 } else { turn }
+    }
+  }
+}
+
+// Says whether a point is that part of the way along a track. A ring's two ends are one place.
+pub fn is_at(track: Track, point: Point, fraction: F64) -> Bool {
+  miss = (along(track, point) - fraction).abs()
+  miss < 2e-9 or (track.spine is :ring(_, _) and miss > 1.0 - 2e-9)
 }

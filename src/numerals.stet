@@ -105,10 +105,11 @@ fn large_text(curve: Curve, value: Value) -> Text {
   if value == Value(power) { "{power}" } else { short_text(curve, value.div(power, :down)) }
 }
 
-// Between one whole number and the next, a numeral gives only the decimals.
+// Between one whole number and the next, a numeral gives only the decimals. A scale's last tick may
+// be that next number itself, if it had no room for a large numeral.
 fn small_text(curve: Curve, value: Value, low: Value, high: Value) -> Text {
   power = if curve is :cube { power_of_ten(low) } else { 1 }
-  is_between_wholes = low % Value(power) == 0 and high - low == Value(power)
+  is_between_wholes = low % Value(power) == 0 and high - low == Value(power) and low < value < high
   if not is_between_wholes { return short_text(curve, value.div(power, :down)) }
   scales.text_of((value - low).div(power, :down)).trim_prefix("0")
 }
