@@ -28,7 +28,7 @@
   a gap of about 3% of the scale or more), if a scale has no room for the numerals at its ends, or
   if its rings would come within 8 mm of the center.
 - Tick heights and text sizes are the same on a rule of any size. Where numerals would crowd, the
-  less round ones are left out.
+  less round ones are left out. If K has no room for 10 or 100, that decade's digits go too.
 - A ring starts at the top and runs clockwise. Its two ends share one mark, with the lower numeral
   if that end has one.
 - Constants go on C, D, CI, DI, A and B. One that's off the scale is moved onto it by tens, or on A

@@ -66,8 +66,8 @@ fn engraved(scale: Scale, length: Extent, min_gap: MinGap = 0.5) -> List<Shape> 
 
 fn left_to_right(shapes: [Shape]) -> List<Words> { words_of(shapes).sorted_by(words => words.at.x) }
 
-fn read_out(scale: Scale, length: Extent) -> Text {
-  left_to_right(engraved(scale, length)).map(words => words.text).join(" ")
+fn read_out(scale: Scale, length: Extent, min_gap: MinGap = 0.5) -> Text {
+  left_to_right(engraved(scale, length, min_gap)).map(words => words.text).join(" ")
 }
 
 test "numerals are shortened" {
@@ -182,6 +182,15 @@ test "a last tick that had no room for a large numeral isn't numbered as a tail"
   texts = rising_numerals(on_edge, :st, shapes_of(part, :st)).map(words => words.text)
   expect texts.join(" ").ends_with(" 3 .5 4 .5 5")
   expect_true_numerals(on_edge, :st, part)
+}
+
+test "K leaves out a bare digit if there was no room for its power of ten" {
+  // At 8 mm, the 2 for 20 once came straight after the 1.
+  expect read_out(:k, 8, min_gap: 0.2) == "K 1 8 1000 x³"
+  for quarters in 24..=60 {
+    length = sizes.Mm.units(250 * quarters)
+    expect_true_numerals(line(length), :k, engraved_part(:k, length, Style { min_gap: 0.2 }))
+  }
 }
 
 test "a constant's pointer stays at its value, even if its name has to move aside" {

@@ -34,6 +34,11 @@ pub fn add_large(scale: Scale, ticks: [Tick], edit labels: Labels) -> List<Int> 
   var numbered = List<Int>()
   for value in scale.curve.round_numbers().sorted_by(value => rank(value)) {
     index = ticks.find_where(tick => tick.value == value) else continue
+    if read_after(scale.curve, value) is some(power)
+        and not numbered.any(other => ticks[other].value == power) {
+      continue
+    }
+
     offset = ticks[index].offset
     distance = labels.distance(scale.place(offset))
     is_on_mark = offset == 0 or offset == full_length
@@ -103,6 +108,14 @@ fn large_text(curve: Curve, value: Value) -> Text {
   if curve is not :cube { return short_text(curve, value) }
   power = power_of_ten(value)
   if value == Value(power) { "{power}" } else { short_text(curve, value.div(power, :down)) }
+}
+
+// The numeral that has to be there for a large one to be read rightly, if any. On K, the 2 for 20
+// would be taken for 2 without the 10 before it.
+fn read_after(curve: Curve, value: Value) -> Value? {
+  if curve is not :cube { return none }
+  power = Value(power_of_ten(value))
+  if value == power { none } else { power }
 }
 
 // Between one whole number and the next, a numeral gives only the decimals. A scale's last tick may
