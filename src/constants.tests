@@ -17,6 +17,15 @@ test "a constant is where its value is" {
   expect Known.pi.constant().offset(:sine) is none
 }
 
+test "each known constant has its usual symbol and value" {
+  expected = [("π", 3.141592654), ("e", 2.718281828), ("√2", 1.414213562), ("R", 57.295779513)]
+  expect Known.all.map(known => known.name) == ["pi", "e", "root2", "radian"]
+  for i, (symbol, value) in expected {
+    constant = Known.all[i].constant()
+    expect constant.name == symbol and constant.value.round_to(9) == value
+  }
+}
+
 test "a constant that's off the scale moves by tens on C, and by hundreds on A" {
   expect Constant { name: "k", value: each(0.02, 200.0, 2e30) }.offset(:number)
     == Curve.number.offset(2)

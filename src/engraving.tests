@@ -1,6 +1,6 @@
 import ./constants { Known }
 import ./drawings { Point, Words }
-import ./inspection { along, is_at, is_close, lines_of, shapes_of, words_of }
+import ./inspection { along, height, is_at, is_close, lines_of, shapes_of, words_of }
 import ./scales { Value }
 import ./sizes { Extent }
 import ./tracks { Side }
@@ -202,6 +202,56 @@ test "a constant's pointer stays at its value, even if its name has to move asid
     expect is_close(foot.x, x) and bend.x == foot.x
     expect top.x == name.at.x and 0.0 < (name.at.x - x).abs() <= 2.5
   }
+}
+
+// From 1 to just under 100, which is all of A, and twice over C.
+type Hundredths = Int where 100 <= it < 10_000
+type Carrier = Scale where it is :c | :d | :ci | :di | :a | :b
+
+test "on any track, a pointer is at its constant's value, and leads to its name" (
+  sample: Sample,
+  scale: Carrier,
+  hundredths: Hundredths,
+) {
+  value = F64(hundredths) / 100.0
+  on_d = if scale is :a | :b { value.sqrt() } else if value < 10.0 { value } else { value / 10.0 }
+  place = (if scale is :ci | :di { 10.0 / on_d } else { on_d }).log10()
+
+  // The constant is written with its point moved, which mustn't change its place.
+  part =
+    Sample { ..sample, scale }.engraved([Constant { name: "g", value: value / 100.0 }]) else return
+  (track, shapes) = (sample.track(), shapes_of(part, scale))
+  names = words_of(shapes).filter(words => words.font is :constant)
+  if not part.omissions.is_empty() {
+    expect names.is_empty() and lines_of(shapes, :pointer).is_empty()
+    return
+  }
+
+  [(foot, bend), (from, top)] = lines_of(shapes, :pointer) else panic("a pointer is two lines")
+  [name] = names else panic("it has one name")
+  expect is_at(track, foot, place) and is_at(track, bend, place) and from == bend
+  expect 1.4 < height(track, foot) < height(track, bend) < height(track, top) < 3.8
+  expect name.text == "g" and is_at(track, top, along(track, name.at))
+  expect (along(track, name.at) - place).abs() * track.lane_length() < 2.500001
+}
+
+test "on a ring, each known constant's pointer is at its value" {
+  track = ring(60.0, each(Side.all))
+  style = Style { min_gap: 0.5, constants: Known.all.map(known => known.constant()) }
+  pointers = lines_of(shapes_of(engraved_on(track, :d, style), :d), :pointer)
+  expect pointers.size == 8
+  for i, place in [0.497149873, 0.434294482, 0.150514998, 0.758122632] {
+    expect is_at(track, pointers[2 * i].0, place)
+  }
+}
+
+test "only the scales that multiply and divide carry constants" {
+  style = Style { min_gap: 0.5, constants: [Known.pi.constant()] }
+  carriers = Scale.all.filter(scale => {
+    not lines_of(shapes_of(engraved_part(scale, 150, style), scale), :pointer).is_empty()
+  })
+
+  expect carriers == [:c, :d, :ci, :di, :a, :b]
 }
 
 test "a constant that has no room is left out, and reported" {

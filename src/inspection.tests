@@ -41,6 +41,16 @@ pub fn along(track: Track, point: Point) -> F64 {
   }
 }
 
+// How far a point is from a track's spine, on the side of the ticks.
+pub fn height(track: Track, point: Point) -> F64 {
+  above = match track.spine {
+    :line(start, _) => start.y - point.y
+    :ring(center, radius) => (point.x - center.x).hypot(point.y - center.y) - radius
+  }
+
+  if track.side is :above { above } else { -above }
+}
+
 // Says whether a point is that part of the way along a track. A ring's two ends are one place.
 pub fn is_at(track: Track, point: Point, fraction: F64) -> Bool {
   miss = (along(track, point) - fraction).abs()
