@@ -56,3 +56,30 @@ pub fn is_at(track: Track, point: Point, fraction: F64) -> Bool {
   miss = (along(track, point) - fraction).abs()
   miss < 2e-9 or (track.spine is :ring(_, _) and miss > 1.0 - 2e-9)
 }
+
+// The corners of the box that text takes, as wide as it's estimated and as tall as its capitals.
+pub fn corners(words: Words) -> List<Point> {
+  (width, top) = (words.font.width_of(words.text), -words.font.cap_height())
+  left = if words.is_centered { -width / 2.0 } else { 0.0 }
+  (sine, cosine) = ((tau * words.turn).sin(), (tau * words.turn).cos())
+  [(left, 0.0), (left + width, 0.0), (left + width, top), (left, top)].map(((x, y)) => {
+    Point { x: words.at.x + x * cosine - y * sine, y: words.at.y + x * sine + y * cosine }
+  })
+}
+
+// Two boxes are apart if a side of one has all of the other beyond it.
+pub fn are_apart(a: Words, b: Words) -> Bool {
+  is_beyond_a_side(corners(a), corners(b)) or is_beyond_a_side(corners(b), corners(a))
+}
+
+fn is_beyond_a_side(box: [Point], others: [Point]) -> Bool {
+  for i, start in box {
+    end = box[(i + 1) % box.size]
+    (dx, dy) = (end.x - start.x, end.y - start.y)
+    if others.all(point => dx * (point.y - start.y) - dy * (point.x - start.x) > -1e-9) {
+      return true
+    }
+  }
+
+  false
+}

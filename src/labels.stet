@@ -31,7 +31,7 @@ pub fn Labels.distance(self, place: Offset) -> F64 { tracks.fraction(place) * @t
 
 // Centers the text at a distance from the starting mark. Returns false if there's no room.
 pub fn Labels.add(edit self, text: Str, font: Font, ink: Ink, distance: F64) -> Bool {
-  if not @reserve(font.width_of(text), distance) { return false }
+  if not (@track.holds(text, font) and @reserve(font.width_of(text), distance)) { return false }
   if text != "" { @draw(text, font, ink, distance) }
   true
 }

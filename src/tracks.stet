@@ -57,6 +57,15 @@ pub fn Track.baseline(self, font: Font) -> F64 {
   label_height + if @side is :below { font.cap_height() } else { 0.0 }
 }
 
+// A label is straight, so on a ring its ends stray outward: into the next scale if it's above the
+// ticks, and into the ticks if it's below them. This says whether it stays clear of both.
+pub fn Track.holds(self, text: Str, font: Font) -> Bool {
+  :ring(_, radius) = @spine else return true
+  top = radius + @baseline(font) * @side.sign + font.cap_height()
+  corner_height = (top.hypot(font.width_of(text) / 2.0) - radius) * @side.sign
+  Grade.tallest.height <= corner_height <= breadth
+}
+
 // The length of the scale where its labels are. On a ring, that's at their inner side.
 pub fn Track.lane_length(self) -> F64 {
   match @spine {
