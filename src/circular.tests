@@ -1,6 +1,9 @@
 import math { tau }
 import ./constants { Known }
-import ./inspection { is_close, lines_of, shapes_of, ticks_of, words_of }
+import ./drawings { Pen }
+import ./inspection {
+  bands_of, expect_rows, expect_within_bounds, is_close, lines_of, shapes_of, ticks_of, words_of,
+}
 
 type UsualDiameter = sizes.Mm where 70 <= it <= 400
 type UsualGap = sizes.Mm where 0.3 <= it <= 2
@@ -66,6 +69,45 @@ test "the facing scales meet at the dial's edge, and agree on where 2 is" {
       else panic("it's there")
     expect is_close(polar(part, two.at).0, 0.30103) and is_close(two.turn, 0.30103)
   }
+}
+
+type Few = List<Scale> where 1 <= it.size <= 3
+type Spare = sizes.Mm where 0 <= it <= 60
+
+// The radius of each circle that's drawn around a disc's center with the pen.
+fn radii_of(part: Part, wanted: Pen) -> List<F64> {
+  part.shapes.filter_map(shape => {
+    if shape is :circle(pen, center, radius) and pen == wanted and polar(part, center).1 == 0.0 {
+      radius
+    } else {
+      none
+    }
+  })
+}
+
+test "on a wheel, each scale has a ring of its own, in order, where it can be seen" (
+  fixed: Few,
+  turning: Few,
+  spare: Spare,
+) {
+  diameter = sizes.Mm.units(18_000 + 14_400 * (fixed.size + turning.size)) + spare
+  style = Style { min_gap: 1.5, constants: [Known.pi.constant()] }
+  parts = Rule { diameter, style, base: fixed, dial: turning }.parts()
+  for part in parts { expect_within_bounds(part) }
+
+  [base, dial, ..] = parts else panic("a rule has a base and a dial")
+  edge = dial.width / 2.0
+  expect radii_of(base, :cut) == [F64(diameter) / 2.0, 1.5] and radii_of(dial, :cut) == [edge, 1.5]
+  expect radii_of(base, :spine) == [edge]
+
+  // Only the feet of ticks, which run 0.8 mm past the dial's edge, may be hidden or cut off.
+  on_base = bands_of(base, point => polar(base, point).1)
+  expect_rows(on_base, fixed.reversed())
+  expect is_close(on_base[0].low, edge - 0.8) and on_base[fixed.size - 1].high < base.width / 2.0
+
+  on_dial = bands_of(dial, point => polar(dial, point).1)
+  expect_rows(on_dial, turning.reversed())
+  expect on_dial[0].low > 8.0 and is_close(on_dial[turning.size - 1].high, edge + 0.8)
 }
 
 test "the two ends of a scale share one numeral" {

@@ -83,3 +83,48 @@ fn is_beyond_a_side(box: [Point], others: [Point]) -> Bool {
 
   false
 }
+
+// The ends of the lines, the extremes of the circles and the corners of the text.
+pub fn points_of(shapes: [Shape]) -> List<Point> {
+  shapes.flat_map(shape => match shape {
+    :line(_, start, end) => [start, end]
+    :circle(_, center, radius) => [
+      (radius, 0.0),
+      (-radius, 0.0),
+      (0.0, radius),
+      (0.0, -radius),
+    ].map(((x, y)) => Point { x: center.x + x, y: center.y + y })
+    :words(words) => corners(words)
+    :group(_, inner) => points_of(inner)
+  })
+}
+
+// The least and the greatest of a measure, over everything that a scale draws.
+pub data Band { name: Text, low: F64, high: F64 }
+
+// A band for each scale of the part, from the lowest to the highest.
+pub fn bands_of(part: Part, measure: fn(Point) -> F64) -> List<Band> {
+  var bands = List<Band>()
+  for shape in part.shapes {
+    :group(name, shapes) = shape else continue
+    measures = points_of(shapes).map(point => measure(point)).sorted_by(size => size)
+    (low, high) = (measures[0], measures[measures.size - 1])
+    bands.push(Band { name: name.trim_prefix("scale "), low, high })
+  }
+
+  bands.sorted_by(band => band.low)
+}
+
+// The bands are those of the scales, in that order, and none runs into the next.
+pub fn expect_rows(bands: [Band], scales: [Scale]) {
+  expect bands.map(band => band.name) == scales.map(scale => scale.title())
+  for i in 1..bands.size { expect bands[i - 1].high < bands[i].low }
+}
+
+// Nothing is so far outside its part that it could reach a neighbor on the sheet. Cutting guides
+// and the ticks at an edge run on a little.
+pub fn expect_within_bounds(part: Part) {
+  for point in points_of(part.shapes) {
+    expect -2.0 <= point.x <= part.width + 2.0 and -2.0 <= point.y <= part.height + 2.0
+  }
+}

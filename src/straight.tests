@@ -1,4 +1,8 @@
-import ./inspection { is_close, lines_of, shapes_of, ticks_of, words_of }
+import ./constants { Known }
+import ./inspection {
+  bands_of, expect_rows, expect_within_bounds, corners, is_close, lines_of, shapes_of, ticks_of,
+  words_of,
+}
 
 type UsualLength = sizes.Mm where 100 <= it <= 600
 type UsualGap = sizes.Mm where 0.3 <= it <= 2
@@ -53,6 +57,59 @@ test "once the body is folded around the slide, facing scales meet at the flaps'
   (d, d_points_up) = spine_of(body, :d)
   expect is_close(d, 0.0) and c_points_up and not d_points_up
   expect is_close(sleeve - (upper.y - d), c + 0.5)
+}
+
+type Few = List<Scale> where it.size <= 3
+
+test "on a folded rule, each scale has a row of its own, in order, where it can be seen" (
+  top: Few,
+  first_on_slide: Scale,
+  rest_of_slide: Few,
+  bottom: Few,
+) {
+  style = Style { min_gap: 2, constants: [Known.pi.constant()] }
+  sliding = [first_on_slide] + rest_of_slide
+  parts = Rule { length: 120, style, top, slide: sliding, bottom }.parts()
+  for part in parts { expect_within_bounds(part) }
+
+  [body, slide, ..] = parts else panic("a rule has a body and a slide")
+  [(upper, _), (lower, _)] = lines_of(body.shapes, :fold) else panic("a body has two folds")
+  on_body = bands_of(body, point => point.y)
+  expect_rows(on_body, bottom + top)
+  expect on_body[..bottom.size].all(band => band.high < upper.y)
+  expect on_body[bottom.size..].all(band => band.low > lower.y)
+
+  // The window is measured down the slide, which lies 0.5 mm inside the folds. Only the feet of
+  // ticks, which run 0.8 mm past an edge, may be hidden.
+  (window_top, window_bottom) = (body.height - lower.y - 0.5, lower.y - 2.0 * upper.y - 0.5)
+  on_slide = bands_of(slide, point => point.y)
+  expect_rows(on_slide, sliding)
+  expect on_slide[0].low > window_top - 0.800001
+  expect on_slide[on_slide.size - 1].high < window_bottom + 0.800001
+
+  // The list of scales stays on the back.
+  legend = words_of(body.shapes).filter(words => words.text != "glue")
+  expect legend.filter(words => words.font is :title).map(words => words.text)
+    == (top + sliding + bottom).map(scale => scale.title())
+  expect legend.flat_map(words => corners(words)).all(point => upper.y < point.y < lower.y)
+}
+
+test "each part is cut out along its own four sides" {
+  for part in classic.parts()[..4] {
+    cuts = lines_of(part.shapes, :cut)
+    for y in [0.0, part.height] {
+      expect cuts.any(((a, b)) => a.y == y and b.y == y and a.x <= 0.0 and b.x >= part.width)
+    }
+
+    for x in [0.0, part.width] {
+      expect cuts.any(((a, b)) => a.x == x and b.x == x and a.y <= 0.0 and b.y >= part.height)
+    }
+
+    // The only other cut parts the two straps.
+    middle = part.width / 2.0
+    between = (Point { x: middle, y: 0.0 }, Point { x: middle, y: part.height })
+    expect cuts[4..] == if part.name == "straps" { [between] } else { [] }
+  }
 }
 
 test "a slide's only scale faces the flap that has scales" {
