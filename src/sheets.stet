@@ -39,3 +39,21 @@ test "a part goes beside the one before it if there's room, and otherwise below"
   expect corners == [(5.0, 5.0), (5.0, 41.0), (71.0, 41.0), (5.0, 72.0)]
   expect (sheet.width, sheet.height) == (110.0, 87.0)
 }
+
+type Side = Int where 1 <= it <= 300
+
+// Cutting guides run 2 mm past a part, so two parts need 4 mm between them.
+test "every part is on the sheet, and clear of the others" (sizes: List<(Side, Side)>) {
+  parts = sizes.map(((w, h)) => Part { name: "part", width: F64(w), height: F64(h), shapes: [] })
+  sheet = arrange(parts)
+  expect sheet.parts.map(placed => placed.part) == parts
+  for i, placed in sheet.parts {
+    Point { x, y } = placed.corner
+    (right, bottom) = (x + placed.part.width, y + placed.part.height)
+    expect x > 2.0 and y > 2.0 and right + 2.0 < sheet.width and bottom + 2.0 < sheet.height
+    for earlier in sheet.parts[..i] {
+      expect earlier.corner.x + earlier.part.width + 4.0 < x
+        or earlier.corner.y + earlier.part.height + 4.0 < y
+    }
+  }
+}
