@@ -1,42 +1,12 @@
 #!/usr/bin/env python3
 """Measures the SVG that $PROGRAM writes, as someone with a ruler and a calculator would."""
 import math
-import os
-import subprocess
 import xml.etree.ElementTree as ET
 from fractions import Fraction
 
-SVG = "{http://www.w3.org/2000/svg}"
-ROUNDING = 0.002  # The SVG is written to the nearest micrometer.
+from formulas import ALL, ON_D, ROUNDING, SVG, along, run
 
-# The number on D that a value is in line with.
-ON_D = {
-    "C": lambda x: x,
-    "D": lambda x: x,
-    "CI": lambda x: 10 / x,
-    "DI": lambda x: 10 / x,
-    "A": math.sqrt,
-    "B": math.sqrt,
-    "K": lambda x: x ** (1 / 3),
-    "L": lambda x: 10**x,
-    "S": lambda x: 10 * math.sin(math.radians(x)),
-    "T": lambda x: 10 * math.tan(math.radians(x)),
-    "ST": lambda x: 100 * math.radians(x),
-    "LL1": lambda x: 100 * math.log(x),
-    "LL2": lambda x: 10 * math.log(x),
-    "LL3": math.log,
-}
-ALL = ",".join(ON_D)
 STEPS = [digit * Fraction(10) ** power for power in range(-9, 5) for digit in (1, 2, 5)]
-
-
-def run(*arguments):
-    command = [os.environ["PROGRAM"], *map(str, arguments)]
-    return subprocess.run(command, check=True, stdout=subprocess.PIPE, encoding="utf-8").stdout
-
-
-def along(scale, value):
-    return math.log10(ON_D[scale](float(value)))
 
 
 def drawn_ticks(document, part, scale):
@@ -70,7 +40,12 @@ def check_straight(length, gap):
     assert (document.get("width"), document.get("height")) == (f"{width}mm", f"{height}mm")
 
     for scale in ON_D:
-        places = {round(along(scale, value), 12) for value in listed_values(scale, length, gap)}
+        values = listed_values(scale, length, gap)
+        rows = [line.split() for line in run("ticks", scale, "-l", length, "-g", gap).splitlines()[1:]]
+        assert [Fraction(value) for value, _ in rows] == sorted(values), scale
+        assert all(abs(float(mm) - along(scale, value) * length) < ROUNDING for value, mm in rows), scale
+
+        places = {round(along(scale, value), 12) for value in values}
         expected = [15 + length * place for place in sorted(places | {0, 1})]
         for part in ("body", "slide"):
             drawn = sorted(tick[0] for tick in drawn_ticks(document, part, scale))
