@@ -57,3 +57,27 @@ test "an angle outside the first quadrant has no place" {
   expect place_of(:s, each(-330, 90.5, 150)) is none
   expect place_of(:t, each(-150, 46, 90, 210)) is none
 }
+
+// On a scale of powers, the digits that count are those after the 1.
+fn is_round(curve: Curve, value: Value) -> Bool {
+  digits = "{value.units}".trim_chars("0").size
+  match curve {
+    :low_power => digits <= 3 or (digits == 4 and value < 1.02)
+    :middle_power => digits <= 2 or (digits == 3 and value < 1.2)
+    :logarithm => value % 0.1 == 0
+    else => digits == 1 or (curve is :tangent and value == 45)
+  }
+}
+
+test "a curve's round numbers are all those that lie on it, in rising order" {
+  curve = each(Curve.all)
+  var expected = Set<Value>()
+  for power in 6..=11 {
+    for digits in 0..2000 {
+      value = Value.units(digits * 10.pow(power))
+      if curve.offset(value) is not none and is_round(curve, value) { expected.add(value) }
+    }
+  }
+
+  expect curve.round_numbers() == expected.keys().sorted()
+}
