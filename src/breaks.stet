@@ -1,38 +1,68 @@
 // Chooses where a scale changes its tick pattern.
 import ./scales { Curve, Offset, Value, full_length }
-import ./stretches { Gap }
+import ./stretches { Gap, Stretch, are_joined, is_finest }
 
-// One way to cover a scale from its low end up to the last of `breaks`.
-data Plan { breaks: List<Value>, divisions: Int }
+// One way to cover a scale from its low end up to `end`.
+data Plan { chain: List<Stretch>, end: Value, divisions: Int }
 
 // More ticks make a scale more precise. Of two plans with as many, the one that changes its pattern
 // less often is easier to read.
 fn Plan.is_better_than(self, other: Plan) -> Bool {
-  (@divisions, other.breaks.size) > (other.divisions, @breaks.size)
+  (@divisions, other.chain.size) > (other.divisions, @chain.size)
 }
 
-// Returns the ends of the scale's stretches in rising order, or none if the gap is too wide for any
-// chain of stretches to cover it.
-pub fn choose(curve: Curve, gap: Gap) -> List<Value>? {
+// The stretches run end to end from the first of `ends` to `end`, break only at `ends`, and each
+// have their finest subdivision.
+pub spec fn leads_to(curve: Curve, gap: Gap, ends: [Value], chain: [Stretch], end: Value) -> Bool {
+  ends.size > 0
+    and are_joined(chain)
+    and (every stretch in chain { is_finest(curve, gap, stretch) and ends.has(stretch.high) })
+    and if chain.size == 0 {
+      end == ends[0]
+    } else {
+      chain[0].low == ends[0] and chain[chain.size - 1].high == end
+    }
+}
+
+// The stretches are one of the ways to break a scale, from the first of `ends` to the last.
+pub spec fn covers(curve: Curve, gap: Gap, ends: [Value], chain: [Stretch]) -> Bool {
+  ends.size > 0 and chain.size > 0 and leads_to(curve, gap, ends, chain, ends[ends.size - 1])
+}
+
+// Returns the scale's stretches in rising order, or none if the gap is too wide for any chain of
+// stretches to cover it.
+pub fn choose(curve: Curve, gap: Gap) -> List<Stretch>? {
+  claim if result is some(chain) { covers(curve, gap, candidates_of(curve, gap), chain) }
+
   candidates = candidates_of(curve, gap)
 
   // The best plan that ends at each candidate, for those that can be reached.
-  var plans: List<Plan> = [Plan { breaks: [try candidates.first()], divisions: 0 }]
+  var plans: List<Plan> = [Plan { chain: [], end: try candidates.first(), divisions: 0 }]
   for high in candidates[1..] {
+    invariant every plan in plans { leads_to(curve, gap, candidates, plan.chain, plan.end) }
+
     if best_plan_to(curve, gap, plans, high) is some(plan) { plans.push(plan) }
   }
 
-  breaks = plans[plans.size - 1].breaks
-  if breaks.size > 1 and breaks.last() == candidates.last() { breaks } else { none }
+  plan = plans[plans.size - 1]
+  if plan.chain.size > 0 and plan.end == candidates.last() { plan.chain } else { none }
 }
 
 // Adds a stretch that ends at `high` to whichever of the plans makes the most of it.
 fn best_plan_to(curve: Curve, gap: Gap, plans: [Plan], high: Value) -> Plan? {
+  claim if result is some(best) {
+    any plan in plans { extends(curve, gap, plan, high, best) }
+  }
+
   var best: Plan? = none
   for plan in plans {
-    low = plan.breaks[plan.breaks.size - 1]
-    stretch = stretches.finest(curve, gap, low, high) else continue
-    longer = Plan { breaks: plan.breaks + [high], divisions: plan.divisions + stretch.divisions() }
+    invariant if best is some(longer) {
+      any shorter in plans { extends(curve, gap, shorter, high, longer) }
+    }
+
+    stretch = stretches.finest(curve, gap, plan.end, high) else continue
+    divisions = plan.divisions + stretch.divisions()
+    longer = Plan { chain: plan.chain + [stretch], end: high, divisions }
     if best is some(rival) and not longer.is_better_than(rival) { continue }
     best = longer
   }
@@ -40,8 +70,18 @@ fn best_plan_to(curve: Curve, gap: Gap, plans: [Plan], high: Value) -> Plan? {
   best
 }
 
+// The longer plan is the shorter one, and then one stretch up to `high`.
+spec fn extends(curve: Curve, gap: Gap, shorter: Plan, high: Value, longer: Plan) -> Bool {
+  last = longer.chain.last() else return false
+  longer.chain == shorter.chain + [last]
+    and last.low == shorter.end
+    and last.high == high
+    and longer.end == high
+    and is_finest(curve, gap, last)
+}
+
 // The values at which a stretch may begin or end, in rising order.
-fn candidates_of(curve: Curve, gap: Gap) -> List<Value> {
+pub fn candidates_of(curve: Curve, gap: Gap) -> List<Value> {
   var candidates =
     curve.round_numbers().filter(value => clear_offset(curve, gap, value) is not none)
   [lowest, ..] = candidates else return []

@@ -2,17 +2,12 @@
 import ./breaks
 import ./refusals { Refusal }
 import ./scales { Curve, Offset, Scale, Value }
-import ./stretches { Gap, Stretch, is_finest, respects_gap }
+import ./stretches { Gap, Stretch, are_joined, is_finest, respects_gap }
 
 pub data Tick { value: Value, offset: Offset }
 
 // Both lists are in rising order of value.
 pub data Graduation { stretches: List<Stretch>, ticks: List<Tick> }
-
-// Each stretch begins where the one before it ends.
-pub spec fn are_joined(chain: [Stretch]) -> Bool {
-  every i in 1..chain.size { chain[i - 1].high == chain[i].low }
-}
 
 // No value has two ticks, and no two ticks are closer than the gap, be they neighbors or not.
 pub spec fn are_distinct_and_clear(gap: Gap, ticks: [Tick]) -> Bool {
@@ -61,29 +56,12 @@ pub fn graduate(curve: Curve, gap: Gap) -> Graduation? {
       and are_ticks_of(graduation.stretches[0].low, graduation.stretches, graduation.ticks)
   }
 
-  chain = subdivide(curve, gap, try breaks.choose(curve, gap))
+  chain = try breaks.choose(curve, gap)
   Graduation { stretches: chain, ticks: ticks_of(curve, gap, chain) }
 }
 
 pub fn of_scale(scale: Scale, gap: Gap) -> Graduation {
   graduate(scale.curve, gap) else fail Refusal.too_crowded(scale)
-}
-
-fn subdivide(curve: Curve, gap: Gap, ends: [Value]) -> List<Stretch> {
-  require ends.size > 1
-  claim result.size > 0 and are_joined(result)
-  claim every stretch in result { is_finest(curve, gap, stretch) }
-
-  var chain = List<Stretch>()
-  for i in 1..ends.size {
-    invariant if i > 1 { chain[i - 2].high == ends[i - 1] }
-
-    stretch = stretches.finest(curve, gap, ends[i - 1], ends[i])
-      else panic("the breaks were chosen so that each stretch has a subdivision")
-    chain.push(stretch)
-  }
-
-  chain
 }
 
 fn tick_at(curve: Curve, value: Value) -> Tick {

@@ -17,6 +17,11 @@ pub fn ones_and_fives() -> List<Value> {
 // It has a tick at `low`, at `high`, and at every `step` between them.
 pub data Stretch { low: Value, high: Value, step: Value }
 
+// Each stretch begins where the one before it ends.
+pub spec fn are_joined(chain: [Stretch]) -> Bool {
+  every i in 1..chain.size { chain[i - 1].high == chain[i].low }
+}
+
 // Both values are on the scale, and the second is at least the gap beyond the first.
 pub spec fn are_apart(curve: Curve, gap: Gap, first: Value, second: Value) -> Bool {
   curve.offset(first) is some(near) and curve.offset(second) is some(far) and far - near >= gap
