@@ -1,5 +1,5 @@
 // Chooses where a scale changes its tick pattern.
-import ./scales { Curve, Offset, Value, full_length }
+import ./scales { Curve, Offset, Value, are_rising, full_length }
 import ./stretches { Gap, Stretch, are_joined, is_finest }
 
 // One way to cover a scale from its low end up to `end`.
@@ -80,8 +80,21 @@ spec fn extends(curve: Curve, gap: Gap, shorter: Plan, high: Value, longer: Plan
     and is_finest(curve, gap, last)
 }
 
-// The values at which a stretch may begin or end, in rising order.
+// The value is on the scale, and for each of the two marks, it's on it or at least the gap from it.
+pub spec fn is_clear_of_marks(curve: Curve, gap: Gap, value: Value) -> Bool {
+  curve.offset(value) is some(offset)
+    and (offset == 0 or offset >= gap)
+    and (offset == full_length or offset <= full_length - gap)
+}
+
+// The values at which a stretch may begin or end.
 pub fn candidates_of(curve: Curve, gap: Gap) -> List<Value> {
+  claim are_rising(result)
+  claim every value in result { is_clear_of_marks(curve, gap, value) }
+  claim every value in curve.round_numbers() {
+    if is_clear_of_marks(curve, gap, value) { result.has(value) }
+  }
+
   var candidates =
     curve.round_numbers().filter(value => clear_offset(curve, gap, value) is not none)
   [lowest, ..] = candidates else return []
@@ -96,6 +109,8 @@ pub fn candidates_of(curve: Curve, gap: Gap) -> List<Value> {
 // The marks at a scale's ends look like ticks, so a tick has to be on a mark or keep the gap from
 // it. Returns none for a value that does neither, or is off the scale.
 fn clear_offset(curve: Curve, gap: Gap, value: Value) -> Offset? {
+  claim (result is not none) == is_clear_of_marks(curve, gap, value)
+
   offset = try curve.offset(value)
   if [offset, full_length - offset].any(distance => 0 < distance < gap) { none } else { offset }
 }
@@ -108,6 +123,11 @@ table Direction | sign: Int {
 // Some scales don't end on a round number: the sines start at 5.739…°. This finds the last tick of
 // the finest subdivision that runs from the round number `start` out to such an end.
 fn last_tick(curve: Curve, gap: Gap, start: Value, direction: Direction) -> Value? {
+  claim if result is some(last) {
+    is_clear_of_marks(curve, gap, last)
+      and if direction is :up { last > start } else { last < start }
+  }
+
   for step in stretches.steps {
     if run_out(curve, gap, start, step * direction.sign) is some(value) { return value }
   }
@@ -117,8 +137,15 @@ fn last_tick(curve: Curve, gap: Gap, start: Value, direction: Direction) -> Valu
 
 // Returns none if the ticks crowd on the way, or if there isn't room for even one.
 fn run_out(curve: Curve, gap: Gap, start: Value, stride: Value) -> Value? {
+  claim if result is some(last) {
+    is_clear_of_marks(curve, gap, last) and if stride > 0 { last > start } else { last < start }
+  }
+
   var value = start, offset = try curve.offset(start)
   while clear_offset(curve, gap, value + stride) is some(next) {
+    invariant value == start or is_clear_of_marks(curve, gap, value)
+    invariant if stride > 0 { value >= start } else { value <= start }
+
     if (next - offset).abs() < gap { return none }
     value += stride
     offset = next

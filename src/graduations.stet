@@ -1,5 +1,5 @@
 // Graduates a whole scale: its stretches, end to end, and the ticks that they add up to.
-import ./breaks
+import ./breaks { is_clear_of_marks }
 import ./refusals { Refusal }
 import ./scales { Curve, Offset, Scale, Value }
 import ./stretches { Gap, Stretch, are_joined, is_finest, respects_gap }
@@ -39,6 +39,10 @@ pub spec fn are_ticks_of(lowest: Value, chain: [Stretch], ticks: [Tick]) -> Bool
 
 pub spec fn values_of(ticks: [Tick]) -> [Int] { ticks.map(tick => tick.value.units) }
 
+pub spec fn spans(ticks: [Tick], value: Value) -> Bool {
+  ticks.size > 0 and ticks[0].value <= value <= ticks[ticks.size - 1].value
+}
+
 // Returns none if the gap is too wide for the scale.
 pub fn graduate(curve: Curve, gap: Gap) -> Graduation? {
   claim if result is some(graduation) {
@@ -54,6 +58,17 @@ pub fn graduate(curve: Curve, gap: Gap) -> Graduation? {
   claim if result is some(graduation) {
     graduation.stretches.size > 0
       and are_ticks_of(graduation.stretches[0].low, graduation.stretches, graduation.ticks)
+  }
+
+  // No tick crowds a mark, and the ticks reach as far as any round number that wouldn't.
+  claim if result is some(graduation) {
+    every tick in graduation.ticks { is_clear_of_marks(curve, gap, tick.value) }
+  }
+
+  claim if result is some(graduation) {
+    every value in curve.round_numbers() {
+      if is_clear_of_marks(curve, gap, value) { spans(graduation.ticks, value) }
+    }
   }
 
   chain = try breaks.choose(curve, gap)
@@ -76,6 +91,8 @@ fn ticks_of(curve: Curve, gap: Gap, chain: [Stretch]) -> List<Tick> {
 
   claim are_distinct_and_clear(gap, result) and are_in_place(curve, result)
   claim are_ticks_of(chain[0].low, chain, result)
+  claim result.size > 0 and result[0].value == chain[0].low
+  claim result[result.size - 1].value == chain[chain.size - 1].high
 
   var ticks: List<Tick> = [tick_at(curve, chain[0].low)]
   for at, stretch in chain {

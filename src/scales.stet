@@ -102,8 +102,16 @@ pub fn Scale.place(self, offset: Offset) -> Offset {
   if @is_inverted { full_length - offset } else { offset }
 }
 
-// The round numbers at which a stretch may begin or end, in rising order.
+pub spec fn are_rising(values: [Value]) -> Bool {
+  every j in 0..values.size {
+    every i in 0..j { values[i] < values[j] }
+  }
+}
+
+// The round numbers at which a stretch may begin or end.
 pub fn Curve.round_numbers(self) -> List<Value> {
+  claim are_rising(result)
+
   match self {
     :number => run(1, 10, 1)
     :square => run(1, 9, 1) + run(10, 100, 10)
