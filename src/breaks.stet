@@ -1,4 +1,6 @@
 // Chooses where a scale changes its tick pattern.
+part proofs/breaks
+
 import ./scales { Curve, Offset, Value, are_rising, full_length }
 import ./stretches { Gap, Stretch, are_joined, is_finest }
 
@@ -29,23 +31,63 @@ pub spec fn covers(curve: Curve, gap: Gap, ends: [Value], chain: [Stretch]) -> B
   ends.size > 0 and chain.size > 0 and leads_to(curve, gap, ends, chain, ends[ends.size - 1])
 }
 
+// The number of spaces between the stretches' ticks, which is one less than the number of ticks.
+pub spec fn spaces_in(chain: [Stretch]) -> Int { chain.sum(stretch => spaces_of(stretch)) }
+
+pub spec fn spaces_of(stretch: Stretch) -> Int {
+  if stretch.step <= 0 {
+    0
+  } else {
+    (stretch.high.units - stretch.low.units) / stretch.step.units
+  }
+}
+
+// The chain has more ticks than its rival, or as many, in no more stretches.
+pub spec fn is_no_worse(chain: [Stretch], rival: [Stretch]) -> Bool {
+  spaces_in(chain) > spaces_in(rival)
+    or (spaces_in(chain) == spaces_in(rival) and chain.size <= rival.size)
+}
+
 // Returns the scale's stretches in rising order, or none if the gap is too wide for any chain of
 // stretches to cover it.
 pub fn choose(curve: Curve, gap: Gap) -> List<Stretch>? {
   claim if result is some(chain) { covers(curve, gap, candidates_of(curve, gap), chain) }
-
-  candidates = candidates_of(curve, gap)
-
-  // The best plan that ends at each candidate, for those that can be reached.
-  var plans: List<Plan> = [Plan { chain: [], end: try candidates.first(), divisions: 0 }]
-  for high in candidates[1..] {
-    invariant every plan in plans { leads_to(curve, gap, candidates, plan.chain, plan.end) }
-
-    if best_plan_to(curve, gap, plans, high) is some(plan) { plans.push(plan) }
+  claim every rival: List<Stretch> {
+    if covers(curve, gap, candidates_of(curve, gap), rival) {
+      result is some(chain) and is_no_worse(chain, rival)
+    }
   }
 
+  candidates = candidates_of(curve, gap)
+  if candidates.is_empty() { return none }
+  plans = best_plans(curve, gap, candidates)
   plan = plans[plans.size - 1]
+  prove every rival: List<Stretch> {
+    if covers(curve, gap, candidates, rival) {
+      plan.end == candidates.last() and plan.chain.size > 0 and is_no_worse(plan.chain, rival)
+    }
+  } by {
+    some_plan_is_no_worse(curve, gap, candidates, plans, rival, candidates[candidates.size - 1])
+  }
+
   if plan.chain.size > 0 and plan.end == candidates.last() { plan.chain } else { none }
+}
+
+// The best plan that ends at each of `ends`, for those that can be reached.
+fn best_plans(curve: Curve, gap: Gap, ends: [Value]) -> List<Plan> {
+  proved require ends.size > 0 and are_rising(ends)
+  claim are_sound(curve, gap, ends, result, ends[ends.size - 1])
+  claim every high in ends { is_settled(curve, gap, result, high) }
+
+  var plans: List<Plan> = [Plan { chain: [], end: ends[0], divisions: 0 }]
+  for at in 1..ends.size {
+    invariant are_sound(curve, gap, ends, plans, ends[at - 1])
+    invariant every i in 0..at { is_settled(curve, gap, plans, ends[i]) }
+
+    if best_plan_to(curve, gap, plans, ends[at]) is some(plan) { plans.push(plan) }
+  }
+
+  plans
 }
 
 // Adds a stretch that ends at `high` to whichever of the plans makes the most of it.
@@ -54,11 +96,15 @@ fn best_plan_to(curve: Curve, gap: Gap, plans: [Plan], high: Value) -> Plan? {
     any plan in plans { extends(curve, gap, plan, high, best) }
   }
 
+  claim every plan in plans { outdoes(curve, gap, result, plan, high) }
+
   var best: Plan? = none
-  for plan in plans {
+  for at, plan in plans {
     invariant if best is some(longer) {
       any shorter in plans { extends(curve, gap, shorter, high, longer) }
     }
+
+    invariant every tried in plans[..at] { outdoes(curve, gap, best, tried, high) }
 
     stretch = stretches.finest(curve, gap, plan.end, high) else continue
     divisions = plan.divisions + stretch.divisions()
@@ -68,16 +114,6 @@ fn best_plan_to(curve: Curve, gap: Gap, plans: [Plan], high: Value) -> Plan? {
   }
 
   best
-}
-
-// The longer plan is the shorter one, and then one stretch up to `high`.
-spec fn extends(curve: Curve, gap: Gap, shorter: Plan, high: Value, longer: Plan) -> Bool {
-  last = longer.chain.last() else return false
-  longer.chain == shorter.chain + [last]
-    and last.low == shorter.end
-    and last.high == high
-    and longer.end == high
-    and is_finest(curve, gap, last)
 }
 
 // The value is on the scale, and for each of the two marks, it's on it or at least the gap from it.

@@ -1,5 +1,5 @@
 // Graduates a whole scale: its stretches, end to end, and the ticks that they add up to.
-import ./breaks { is_clear_of_marks }
+import ./breaks { candidates_of, covers, is_clear_of_marks, is_no_worse, spaces_in }
 import ./refusals { Refusal }
 import ./scales { Curve, Offset, Scale, Value }
 import ./stretches { Gap, Stretch, are_joined, is_finest, respects_gap }
@@ -71,6 +71,19 @@ pub fn graduate(curve: Curve, gap: Gap) -> Graduation? {
     }
   }
 
+  // Its stretches are one of the ways to break the scale, and no other is better. It's none only if
+  // there's no way at all.
+  claim if result is some(graduation) {
+    covers(curve, gap, candidates_of(curve, gap), graduation.stretches)
+      and graduation.ticks.size == spaces_in(graduation.stretches) + 1
+  }
+
+  claim every rival: List<Stretch> {
+    if covers(curve, gap, candidates_of(curve, gap), rival) {
+      result is some(graduation) and is_no_worse(graduation.stretches, rival)
+    }
+  }
+
   chain = try breaks.choose(curve, gap)
   Graduation { stretches: chain, ticks: ticks_of(curve, gap, chain) }
 }
@@ -91,6 +104,7 @@ fn ticks_of(curve: Curve, gap: Gap, chain: [Stretch]) -> List<Tick> {
 
   claim are_distinct_and_clear(gap, result) and are_in_place(curve, result)
   claim are_ticks_of(chain[0].low, chain, result)
+  claim result.size == spaces_in(chain) + 1
   claim result.size > 0 and result[0].value == chain[0].low
   claim result[result.size - 1].value == chain[chain.size - 1].high
 
