@@ -16,6 +16,10 @@ pub fn Lane.new(bounds: Span) -> Lane { Lane { bounds, taken: [] } }
 // Takes the span if all of it is free, and says whether it was.
 pub fn Lane.reserve(edit self, span: Span) -> Bool {
   claim @taken == if result { old @taken + [span] } else { old @taken }
+  claim result
+    == (@bounds.start <= span.start
+      and span.end <= @bounds.end
+      and every other in old @taken { other.end <= span.start or span.end <= other.start })
 
   if span.start < @bounds.start or span.end > @bounds.end { return false }
   if @taken.any(other => other.start < span.end and span.start < other.end) { return false }
