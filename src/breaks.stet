@@ -100,10 +100,6 @@ fn best_plan_to(curve: Curve, gap: Gap, plans: [Plan], high: Value) -> Plan? {
 
   var best: Plan? = none
   for at, plan in plans {
-    invariant if best is some(longer) {
-      any shorter in plans { extends(curve, gap, shorter, high, longer) }
-    }
-
     invariant every tried in plans[..at] { outdoes(curve, gap, best, tried, high) }
 
     stretch = stretches.finest(curve, gap, plan.end, high) else continue
@@ -179,9 +175,6 @@ fn run_out(curve: Curve, gap: Gap, start: Value, stride: Value) -> Value? {
 
   var value = start, offset = try curve.offset(start)
   while clear_offset(curve, gap, value + stride) is some(next) {
-    invariant value == start or is_clear_of_marks(curve, gap, value)
-    invariant if stride > 0 { value >= start } else { value <= start }
-
     if (next - offset).abs() < gap { return none }
     value += stride
     offset = next

@@ -110,6 +110,7 @@ fn ticks_of(curve: Curve, gap: Gap, chain: [Stretch]) -> List<Tick> {
 
   var ticks: List<Tick> = [tick_at(curve, chain[0].low)]
   for at, stretch in chain {
+    // The prover can find this one by itself, but only after a long search.
     invariant are_distinct_and_clear(gap, ticks) and are_in_place(curve, ticks)
     invariant ticks[ticks.size - 1].value == if at == 0 { chain[0].low } else { chain[at - 1].high }
 

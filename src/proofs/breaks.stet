@@ -78,13 +78,11 @@ proof fn some_plan_is_no_worse(
   }
 
   rest = rival[..rival.size - 1]
-  prove leads_to(curve, gap, ends, rest, last.low)
   some_plan_is_no_worse(curve, gap, ends, plans, rest, last.low)
-  prove spaces_in(rival) == spaces_in(rest) + spaces_of(last)
   prove is_settled(curve, gap, plans, end)
   if plans.first_where(plan => plan.end == last.low and is_no_worse(plan.chain, rest))
       is some(start) {
-    prove is_leg(curve, gap, last, start.end, end)
+    // The rival's last stretch was tried after this plan too.
     prove any plan in plans { plan.end == end and matches(plan, start, last) }
   }
 }
