@@ -123,6 +123,7 @@ pub spec fn is_clear_of_marks(curve: Curve, gap: Gap, value: Value) -> Bool {
 pub fn candidates_of(curve: Curve, gap: Gap) -> List<Value> {
   claim are_rising(result)
   claim every value in result { is_clear_of_marks(curve, gap, value) }
+  claim every i in 1..result.size - 1 { curve.round_numbers().has(result[i]) }
   claim every value in curve.round_numbers() {
     if is_clear_of_marks(curve, gap, value) { result.has(value) }
   }
