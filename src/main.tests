@@ -92,6 +92,25 @@ test "circular draws a base of the given diameter, and a dial" with scenarios {
   })
 }
 
+// The scales in the order that they're drawn.
+fn scales_drawn(arguments: Str) -> Text {
+  run_command(arguments).stdout
+    .lines()
+    .filter_map(line => line.strip_prefix(`<g class="scale `)?.trim_suffix(`">`))
+    .join(" ")
+}
+
+test "each option puts its scales on its own part, in the order given" with scenarios {
+  with_tool(() => {
+    // Each flap and each disc is drawn from its edge away, and the bottom flap is first.
+    straight = "straight -l 100 --top K,A --slide B,C --bottom D,L"
+    expect scales_drawn("{straight} -p body") == "D L A K"
+    expect scales_drawn("{straight} -p slide") == "B C"
+    expect scales_drawn("circular --base K,D --dial C,S -p base") == "D K"
+    expect scales_drawn("circular --base K,D --dial C,S -p dial") == "C S"
+  })
+}
+
 test "π and e are marked unless other constants are asked for, whose names are escaped"
     with scenarios {
   with_tool(() => {

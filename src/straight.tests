@@ -126,6 +126,23 @@ test "the cursor goes around the folded rule, and each strap goes across it" {
   expect is_close(straps.width, 2.0 * (lower.y - upper.y))
 }
 
+test "a strap is glued to each end of each flap, and leaves the cursor room to reach the marks" {
+  [body, _, cursor, straps, _] = classic.parts() else panic("a rule has five parts")
+  [(upper, _), (lower, _)] = lines_of(body.shapes, :fold) else panic("a body has two folds")
+  spots = words_of(body.shapes).filter(words => words.text == "glue").map(words => corners(words))
+  expect spots.size == 4
+  for (top, bottom) in [(0.0, upper.y), (lower.y, body.height)] {
+    for left in [0.0, body.width - straps.height] {
+      expect spots.any(spot => {
+        spot.all(point => left < point.x < left + straps.height and top < point.y < bottom)
+      })
+    }
+  }
+
+  [(start, _), (end, _), ..] = ticks_of(body, :d) else panic("the marks are drawn first")
+  expect straps.height + cursor.height <= min(start.x, body.width - end.x)
+}
+
 test "no text leaves its part, or goes under a strap" (scale: Scale, length: UsualLength) {
   parts = Rule { ..classic, length, top: [scale], slide: [scale] }.parts()
   for part in parts {
