@@ -82,3 +82,26 @@ pub fn outline(width: F64, height: F64) -> List<Shape> {
   )
   across + down
 }
+
+// Every test of overlapping labels goes by these estimates, so this one goes by the fonts. The
+// widths are in thousandths of the size, and a capital's is that of the bold font.
+test "no character of a numeral, a scale's name or a known constant is larger than its estimate" {
+  widths = [
+    ("0123456789e", 556),
+    (".I", 278),
+    ("k", 500),
+    ("ABCDKR", 722),
+    ("LT", 611),
+    ("S", 667),
+    ("π", 690),
+    ("√", 549),
+  ]
+
+  font = each(Font.all)
+  expect font.cap_height() >= 0.718 * font.size
+  for (characters, width) in widths {
+    for character in characters.chars {
+      expect font.width_of("{character}{character}") >= 2.0 * F64(width) / 1000.0 * font.size
+    }
+  }
+}
