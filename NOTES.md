@@ -25,7 +25,7 @@
 - A length or a diameter is at most 10 m, and the gap is at least 0.2 mm, since a tick is 0.15 mm
   wide. Sizes have at most three decimal places.
 - A rule is refused if a scale's round numbers can't be joined by stretches at that gap (which takes
-  a gap of about 3% of the scale or more), if a scale has no room for the numerals at its ends, or
+  a gap of over 2.6% of the scale), if a scale has no room for the numerals at its ends, or
   if its rings would come within 8 mm of the center.
 - Tick heights and text sizes are the same on a rule of any size. Where numerals would crowd, the
   less round ones are left out. If K has no room for 10 or 100, that decade's digits go too.

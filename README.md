@@ -41,23 +41,39 @@ The exit code is 2 if the rule can't be made as asked, and 1 if it can't be save
 
 ## What's proved, and what's tested
 
-These are proved of every scale that gets graduated, at any gap. They're about the places that the
-program works out for the values, in billionths of the scale's length.
+These are proved of every scale, at any gap. They're about the places that the program works out for
+the values, in billionths of the scale's length. They stop at the list of ticks and the room for
+labels, so they say nothing about the drawing.
 
 - The stretches join end to end, and the ticks are exactly their steps, in exact decimals. No value
   has two ticks.
-- No two ticks are closer along the scale than the gap. For a straight scale, that gap is the one
-  that was asked for, rounded up to a billionth of the length.
+- No two ticks are closer along the scale than the gap, and a tick is either on a starting or end
+  mark or at least the gap from it. For a straight scale, that gap is the one that was asked for,
+  rounded up to a billionth of the length.
 - Each stretch's step divides it evenly and keeps the gap, and no finer step in the program's list
   does both.
-- No room along a scale is given out to two labels. That they're drawn inside it is only tested.
+- The ticks reach at least as far, each way, as any round number that's on a mark or clear of both.
+  Stretches meet only at round numbers.
+- Of all the ways to break a scale at those round numbers, between the two ends that were found for
+  it, the one that's chosen has the most ticks, and then the fewest stretches. A scale goes without
+  a graduation only if there's no such way. Finding the last tick before an end that isn't a round
+  number is only tested.
+- No room along a scale is given out to two labels, and room that's free is given to the first that
+  asks. That labels are drawn inside their room is only tested.
 
 These are only tested:
 
 - That a value's place is right, so that scales line up at their starting marks and give right
-  answers, and that the list of steps has all the ones, twos and fives that a scale could use.
-- Where the stretches break, and that a scale of a usual size gets a graduation at all.
-- The gap around a circle, and between a tick and a starting or end mark.
-- All of the drawing: tick heights, numerals, constants, how the parts fit, and the SVG. One test
-  measures the built program's SVG against formulas of its own. The widths of text are estimates,
-  for Helvetica or Arial.
+  answers, and that the lists of steps and of round numbers are complete.
+- That every scale gets a graduation if the gap is at most 2.6% of its length.
+- The gap around a circle, as a straight line between ticks.
+- Numerals, which are read back against their ticks on straight scales and rings, roomy and cramped.
+- Tick heights, the constants' values and pointers, and that labels are upright and overlap nothing.
+  The widths of text are estimates, for Helvetica or Arial, and are compared with those fonts only
+  for the characters of numerals, scales' names and the known constants.
+- That each scale has a row of its own, that the parts fit together and lie apart on the sheet, and
+  the 50 mm bar. This is geometry: no test prints or cuts anything.
+- The SVG. Two scripts check the built program's against formulas of their own: test/measure.py the
+  ticks, and test/read.py the numerals, the constants and the layout.
+
+The limits on sizes and the gap are checked at run time, as the command line is read.
