@@ -77,6 +77,14 @@ test "a short sine scale skips 80, which would crowd 90" {
   expect pattern(:sine, 10_000_000).last() == (70, 90, 20)
 }
 
+test "T and LL3 don't go by twos along the odd numbers, past their round ones" {
+  // These are a gap of 2.5 mm in 100 mm, and of 1 mm in 170 mm.
+  angles = graduated(:tangent, 25_000_000).ticks.map(tick => tick.value)
+  expect angles.has(each(10, 20, 30, 40)) and not angles.has(11)
+  powers = graduated(:high_power, 5_882_353).ticks.map(tick => tick.value)
+  expect powers.has(10_000) and not powers.has(11_000)
+}
+
 test "no tick crowds a mark, and no end of a scale is left bare" (curve: Curve, gap: UsualGap) {
   ticks = graduated(curve, gap).ticks
   for distance in [ticks[0].offset, full_length - ticks[ticks.size - 1].offset] {
