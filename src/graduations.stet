@@ -2,7 +2,7 @@
 import ./breaks { candidates_of, covers, is_clear_of_marks, is_no_worse, spaces_in }
 import ./refusals { Refusal }
 import ./scales { Curve, Offset, Scale, Value }
-import ./stretches { Gap, Stretch, are_joined, is_finest, respects_gap }
+import ./stretches { Gap, Stretch, are_joined, is_countable, is_finest, respects_gap }
 
 pub data Tick { value: Value, offset: Offset }
 
@@ -49,6 +49,10 @@ pub fn graduate(curve: Curve, gap: Gap) -> Graduation? {
     graduation.stretches.size > 0
       and are_joined(graduation.stretches)
       and every stretch in graduation.stretches { is_finest(curve, gap, stretch) }
+  }
+
+  claim if result is some(graduation) {
+    every stretch in graduation.stretches { is_countable(curve, stretch) }
   }
 
   claim if result is some(graduation) {

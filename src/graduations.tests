@@ -85,6 +85,25 @@ test "T and LL3 don't go by twos along the odd numbers, past their round ones" {
   expect powers.has(10_000) and not powers.has(11_000)
 }
 
+// A bad choice of breaks may win only over a narrow range of gaps. So this tries them in turn, from
+// 0.1% of the scale to all of it, each 2% wider than the last.
+test "a round number is never passed over for ticks that are less round" {
+  curve = each(Curve.all)
+  round_numbers = curve.round_numbers()
+  var gap: Gap = 1_000_000
+  while gap < full_length {
+    values =
+      graduate(curve, gap).map(graduation => graduation.ticks.map(tick => tick.value)) else []
+    for i in 1..values.size {
+      if round_numbers.any(round => values[i - 1] < round < values[i]) {
+        expect round_numbers.has(values[i - 1]) and round_numbers.has(values[i])
+      }
+    }
+
+    gap += gap / 50
+  }
+}
+
 test "no tick crowds a mark, and no end of a scale is left bare" (curve: Curve, gap: UsualGap) {
   ticks = graduated(curve, gap).ticks
   for distance in [ticks[0].offset, full_length - ticks[ticks.size - 1].offset] {

@@ -48,6 +48,15 @@ pub spec fn is_finest(curve: Curve, gap: Gap, stretch: Stretch) -> Bool {
     }
 }
 
+// A reader can tell what each tick between its ends stands for: it's a multiple of the step, as the
+// tall ticks and small numerals are, or a round number, which may get a numeral of its own.
+pub spec fn is_countable(curve: Curve, stretch: Stretch) -> Bool {
+  stretch.step > 0 and every i in 1..(stretch.high - stretch.low).units / stretch.step.units {
+    (stretch.low + stretch.step * i) % stretch.step == 0
+      or curve.round_numbers().has(stretch.low + stretch.step * i)
+  }
+}
+
 fn fits(curve: Curve, gap: Gap, low: Value, high: Value, step: Value) -> Bool {
   claim result == respects_gap(curve, gap, low, high, step)
 
