@@ -20,6 +20,8 @@
   the ways to break a scale, the one with the most ticks wins, and then the one with the fewest
   stretches.
 - A subdivision has to divide its stretch evenly. Ticks may be exactly the minimum gap apart.
+- The ticks inside a stretch are multiples of its step, or round numbers. So twos may go 1, 3, 5 on
+  C, but not 9, 11, 13 on T. A stretch whose finest subdivision would break that isn't used.
 - The gap is measured between the middles of ticks. On a ring it's a straight line, at the radius of
   the innermost end of any tick, so C and D on one wheel may break at different values.
 - A length or a diameter is at most 10 m, and the gap is at least 0.2 mm, since a tick is 0.15 mm

@@ -52,9 +52,10 @@ labels, so they say nothing about the drawing.
   rounded up to a billionth of the length.
 - Each stretch's step divides it evenly and keeps the gap, and no finer step in the program's list
   does both.
+- Each tick inside a stretch is a multiple of its step or a round number, so it can be counted.
 - The ticks reach at least as far, each way, as any round number that's on a mark or clear of both.
   Stretches meet only at round numbers.
-- Of all the ways to break a scale at those round numbers, between the two ends that were found for
+- Of all the ways to break a scale that keep those rules, between the two ends that were found for
   it, the one that's chosen has the most ticks, and then the fewest stretches. A scale goes without
   a graduation only if there's no such way. Finding the last tick before an end that isn't a round
   number is only tested.
@@ -65,7 +66,8 @@ These are only tested:
 
 - That a value's place is right, so that scales line up at their starting marks and give right
   answers, and that the lists of steps and of round numbers are complete.
-- That every scale gets a graduation if the gap is at most 2.6% of its length.
+- That every scale gets a graduation if the gap is at most 2.6% of its length, and that a round
+  number is never passed over for ticks that are less round.
 - The gap around a circle, as a straight line between ticks.
 - Numerals, which are read back against their ticks on straight scales and rings, roomy and cramped.
 - Tick heights, the constants' values and pointers, and that labels are upright and overlap nothing.

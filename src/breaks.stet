@@ -2,7 +2,7 @@
 part proofs/breaks
 
 import ./scales { Curve, Offset, Value, are_rising, full_length }
-import ./stretches { Gap, Stretch, are_joined, is_finest }
+import ./stretches { Gap, Stretch, are_joined, is_countable, is_finest }
 
 // One way to cover a scale from its low end up to `end`.
 data Plan { chain: List<Stretch>, end: Value, divisions: Int }
@@ -14,11 +14,13 @@ fn Plan.is_better_than(self, other: Plan) -> Bool {
 }
 
 // The stretches run end to end from the first of `ends` to `end`, break only at `ends`, and each
-// have their finest subdivision.
+// have their finest subdivision, which can be counted.
 pub spec fn leads_to(curve: Curve, gap: Gap, ends: [Value], chain: [Stretch], end: Value) -> Bool {
   ends.size > 0
     and are_joined(chain)
-    and (every stretch in chain { is_finest(curve, gap, stretch) and ends.has(stretch.high) })
+    and (every stretch in chain {
+      is_finest(curve, gap, stretch) and is_countable(curve, stretch) and ends.has(stretch.high)
+    })
     and if chain.size == 0 {
       end == ends[0]
     } else {
@@ -103,6 +105,7 @@ fn best_plan_to(curve: Curve, gap: Gap, plans: [Plan], high: Value) -> Plan? {
     invariant every tried in plans[..at] { outdoes(curve, gap, best, tried, high) }
 
     stretch = stretches.finest(curve, gap, plan.end, high) else continue
+    if not stretches.can_be_counted(curve, stretch) { continue }
     divisions = plan.divisions + stretch.divisions()
     longer = Plan { chain: plan.chain + [stretch], end: high, divisions }
     if best is some(rival) and not longer.is_better_than(rival) { continue }

@@ -1,22 +1,24 @@
-// Compares the choice of breaks with a slow model, which shares only the places of values with it.
+// Compares the choice of breaks with a slow model, which shares only the places of values and the
+// round numbers with it.
 import ./graduations
 
 // Their product is from 1 mm in 250 mm to a third of the scale, where most scales are refused.
 type WideGap = Int where 4_000_000 <= it <= 40_000_000
 type Coarseness = Int where 1 <= it <= 8
 
-// The most divisions that any ones, twos or fives make of the values from `low` to `high`.
+// The most divisions that any ones, twos or fives make of the values from `low` to `high`. It's
+// none if those divisions fall on values that a reader couldn't name.
 fn most_divisions(curve: Curve, gap: Gap, low: Value, high: Value) -> Int? {
   span = (high - low).units
   for power in 0..14 {
     for digit in [1, 2, 5] {
       step = digit * 10.pow(power)
       if span % step != 0 or span / step > full_length / gap { continue }
-      offsets = List.filled_by(span / step + 1, i => {
-        curve.offset(low + Value.units(step * i)) else panic("it's between two on the scale")
-      })
-
-      if every i in 1..offsets.size { offsets[i] - offsets[i - 1] >= gap } { return span / step }
+      values = List.filled_by(span / step + 1, i => low + Value.units(step * i))
+      offsets = values.map(value => curve.offset(value) else panic("it's between two on the scale"))
+      if any i in 1..offsets.size { offsets[i] - offsets[i - 1] < gap } { continue }
+      are_all_round = values[1..values.size - 1].all(value => curve.round_numbers().has(value))
+      return if low.units % step == 0 or are_all_round { span / step } else { none }
     }
   }
 

@@ -89,5 +89,18 @@ pub fn finest(curve: Curve, gap: Gap, low: Value, high: Value) -> Stretch? {
   none
 }
 
+// A step can divide a stretch and still miss its own multiples, as twos do from 9 to 45.
+pub fn can_be_counted(curve: Curve, stretch: Stretch) -> Bool {
+  proved require stretch.step > 0
+  claim result == is_countable(curve, stretch)
+
+  for i in 1..stretch.divisions() {
+    value = stretch.low + stretch.step * i
+    if value % stretch.step != 0 and not curve.round_numbers().has(value) { return false }
+  }
+
+  true
+}
+
 // The number of spaces between its ticks.
 pub fn Stretch.divisions(self) -> Int { (@high - @low).units / @step.units }

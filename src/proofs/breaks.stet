@@ -26,7 +26,10 @@ spec fn extends(curve: Curve, gap: Gap, shorter: Plan, high: Value, longer: Plan
 }
 
 spec fn is_leg(curve: Curve, gap: Gap, stretch: Stretch, low: Value, high: Value) -> Bool {
-  stretch.low == low and stretch.high == high and is_finest(curve, gap, stretch)
+  stretch.low == low
+    and stretch.high == high
+    and is_finest(curve, gap, stretch)
+    and is_countable(curve, stretch)
 }
 
 // The plan is no worse than `start` would be with the stretch added.
