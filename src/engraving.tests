@@ -354,3 +354,11 @@ test "a constant that has no room is left out, and reported" {
   expect lines_of(shapes_of(part, :a), :pointer).is_empty()
   expect part.omissions == ["there's no room for π on the A scale"]
 }
+
+test "on a ring, a name may move across the starting mark to find room" {
+  // This is CI on the usual wheel, where the scale's name is on the other side of the mark.
+  style = Style { min_gap: 0.5, constants: [Constant { name: "g", value: 10.0 }] }
+  part = engraved_on(ring(40.2, :below), :ci, style)
+  expect part.omissions.is_empty()
+  expect words_of(shapes_of(part, :ci)).any(words => words.text == "g")
+}
