@@ -1,5 +1,5 @@
 import ./constants { Known }
-import ./drawings { Point, Words }
+import ./drawings { Font, Point, Words }
 import ./inspection {
   along, are_apart, corners, height, is_at, is_close, lines_of, shapes_of, words_of,
 }
@@ -361,4 +361,43 @@ test "on a ring, a name may move across the starting mark to find room" {
   part = engraved_on(ring(40.2, :below), :ci, style)
   expect part.omissions.is_empty()
   expect words_of(shapes_of(part, :ci)).any(words => words.text == "g")
+}
+
+// How far apart two places are along the labels, in millimeters. On a ring, it's the shorter way.
+fn between(track: Track, a: F64, b: F64) -> F64 {
+  turns = if track.spine is :ring(_, _) { (a - b).round() } else { 0.0 }
+  (a - b - turns).abs() * track.lane_length()
+}
+
+// Within 6 mm, in tenths of one.
+type Nearby = Int where -60 <= it <= 60
+type Digit = Int where 1 <= it <= 9
+
+test "a constant is left off only if every spot within 2.5 mm of it is taken" (
+  sample: Sample,
+  scale: Carrier,
+  digit: Digit,
+  nearby: Nearby,
+) {
+  // Room is scarcest beside a numeral, and most of all at the marks.
+  track = sample.track()
+  beside = each(0.0, F64(digit).log10())
+  fraction = (beside + F64(nearby) / 10.0 / track.lane_length()).floor_mod(1.0)
+  value = (if scale is :a | :b { 100.0 } else { 10.0 }).pow(fraction)
+  place = if scale.is_inverted { 1.0 - fraction } else { fraction }
+  part = Sample { ..sample, scale }.engraved([Constant { name: "g", value }]) else return
+  shapes = shapes_of(part, scale)
+  expect_tidy_labels(track, shapes)
+  if part.omissions.is_empty() { return }
+
+  // Small numerals give way to constants. Two labels keep 0.6 mm apart, to the nearest micrometer.
+  rivals = words_of(shapes).filter(words => words.font is :numeral | :title)
+  for tenths in -25..=25 {
+    spot = place + F64(tenths) / 10.0 / track.lane_length()
+    if track.spine is :line(_, _) and not (0.0 <= spot <= 1.0) { continue }
+    expect rivals.any(words => {
+      widths = words.font.width_of(words.text) + Font.constant.width_of("g")
+      between(track, spot, along(track, words.at)) < widths / 2.0 + 0.602
+    })
+  }
 }
