@@ -327,7 +327,7 @@ test "on any track, a pointer is at its constant's value, and leads to its name"
   expect is_at(track, foot, place) and is_at(track, bend, place) and from == bend
   expect 1.4 < height(track, foot) < height(track, bend) < height(track, top) < 3.8
   expect name.text == "g" and is_at(track, top, along(track, name.at))
-  expect (along(track, name.at) - place).abs() * track.lane_length() < 2.500001
+  expect between(track, along(track, name.at), place) < 2.500001
 }
 
 test "on a ring, each known constant's pointer is at its value" {

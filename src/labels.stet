@@ -40,10 +40,8 @@ pub fn Labels.add(edit self, text: Str, font: Font, ink: Ink, distance: F64) -> 
 pub fn Labels.add_near(edit self, text: Str, font: Font, ink: Ink, distance: F64) -> F64? {
   for tenths in 0..=max_shift_tenths {
     for sign in [1.0, -1.0] {
-      shifted = distance + sign * F64(tenths) / 10.0
-      if 0.0 <= shifted <= @track.lane_length() and @add(text, font, ink, shifted) {
-        return shifted
-      }
+      shifted = @track.on_lane(distance + sign * F64(tenths) / 10.0) else continue
+      if @add(text, font, ink, shifted) { return shifted }
     }
   }
 

@@ -74,6 +74,14 @@ pub fn Track.lane_length(self) -> F64 {
   }
 }
 
+// Where a distance from the starting mark falls along the labels. Past either end, a ring goes
+// around again, and a straight scale has nothing.
+pub fn Track.on_lane(self, distance: F64) -> F64? {
+  length = @lane_length()
+  if @spine is :ring(_, _) { return distance.floor_mod(length) }
+  if 0.0 <= distance <= length { distance } else { none }
+}
+
 // The ticks of a ring draw together toward its center, so the gap is kept at their inner ends.
 // Returns none if the ring is narrower than the gap.
 pub fn Track.gap(self, min_gap: MinGap) -> Gap? {
