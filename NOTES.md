@@ -4,7 +4,16 @@
 - **Does a starting mark have to be a tick?** The sine scale starts at 5.739…°, which isn't an exact
   decimal. Here every scale has a starting mark and an end mark at their true places, and a mark is
   a tick too only where its value is an exact decimal. No tick comes closer to either mark than the
-  minimum gap.
+  minimum gap. Such a mark looks like a tall tick and has no numeral, so it can be misread: on T at
+  `-l 100 -g 2.5`, the mark for 5.71 comes just before 6.5 and 7, and looks like 6. It could be drawn
+  differently.
+- **May the pattern change where there's no numeral?** Here it may, since the most ticks win. On LL3
+  at `-l 170 -g 1`, the ticks between 5k and 10k are 6k, 7k and 8k. Breaking only at numerals would
+  be easier to read, with fewer ticks.
+- **Should every sheet have the 50 mm bar?** Here it's in the guide alone, so a part that's printed by
+  itself has nothing to show that it was scaled.
+- **Should the guide say what to do when a product runs off a straight rule?** Here it says only to
+  set 1 on C, which gives no answer for 3 × 4. That takes the 10.
 
 ## Rules that must always hold
 1. Every tick stands for an exact decimal, and none is drawn twice where two stretches meet.

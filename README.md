@@ -31,8 +31,9 @@ The scales are C and D, their reciprocals CI and DI, the squares A and B, the cu
 L, the angles S, T and ST, in degrees, and the powers LL1, LL2 and LL3. Without `-o`, the SVG is
 printed. `sliderule straight --help` lists the options.
 
-Print at 100%, not "fit to page". The sheet has a 50 mm bar to check that by. You'll need scissors,
-and glue for a straight rule or a paper fastener for a circular one.
+Print at 100%, not "fit to page". The instructions end in a 50 mm bar to check that by, so if you
+choose parts, add `--part guide` to get it. You'll need scissors, and glue for a straight rule or a
+paper fastener for a circular one.
 
 Numerals are shortened. A small `.5` between 2 and 3 is 2.5, and `2k` is 2000. K gives only 1, 10,
 100 and 1000 in full, so its `3` after 100 is 300. Red scales run backward.
@@ -60,7 +61,8 @@ labels, so they say nothing about the drawing.
   a graduation only if there's no such way. Finding the last tick before an end that isn't a round
   number is only tested.
 - No room along a scale is given out to two labels, and room that's free is given to the first that
-  asks. That labels are drawn inside their room is only tested.
+  asks. Which spots a label asks for, that a ring's two ends count as one place, and that labels are
+  drawn inside their room are only tested.
 
 These are only tested:
 
@@ -70,9 +72,12 @@ These are only tested:
   number is never passed over for ticks that are less round.
 - The gap around a circle, as a straight line between ticks.
 - Numerals, which are read back against their ticks on straight scales and rings, roomy and cramped.
-- Tick heights, the constants' values and pointers, and that labels are upright and overlap nothing.
-  The widths of text are estimates, for Helvetica or Arial, and are compared with those fonts only
-  for the characters of numerals, scales' names and the known constants.
+- Tick heights, the constants' values and pointers, and that a constant is left off only for want of
+  room.
+- That labels are upright and overlap nothing. Text is taken to be as tall as its capitals, so the
+  tail of a g may touch its pointer. Its widths are estimates, for Helvetica or Arial, and are
+  compared with those fonts only for the characters of numerals, scales' names and the known
+  constants.
 - That each scale has a row of its own, that the parts fit together and lie apart on the sheet, and
   the 50 mm bar. This is geometry: no test prints or cuts anything.
 - The SVG. Two scripts check the built program's against formulas of their own: test/measure.py the
