@@ -1,19 +1,7 @@
 # Notes
 
 ## Open questions
-- **Does a starting mark have to be a tick?** The sine scale starts at 5.739…°, which isn't an exact
-  decimal. Here every scale has a starting mark and an end mark at their true places, and a mark is
-  a tick too only where its value is an exact decimal. No tick comes closer to either mark than the
-  minimum gap. Such a mark looks like a tall tick and has no numeral, so it can be misread: on T at
-  `-l 100 -g 2.5`, the mark for 5.71 comes just before 6.5 and 7, and looks like 6. It could be drawn
-  differently.
-- **May the pattern change where there's no numeral?** Here it may, since the most ticks win. On LL3
-  at `-l 170 -g 1`, the ticks between 5k and 10k are 6k, 7k and 8k. Breaking only at numerals would
-  be easier to read, with fewer ticks.
-- **Should every sheet have the 50 mm bar?** Here it's in the guide alone, so a part that's printed by
-  itself has nothing to show that it was scaled.
-- **Should the guide say what to do when a product runs off a straight rule?** Here it says only to
-  set 1 on C, which gives no answer for 3 × 4. That takes the 10.
+None.
 
 ## Rules that must always hold
 1. Every tick stands for an exact decimal, and none is drawn twice where two stretches meet.
@@ -23,11 +11,18 @@
    belongs, so the finished rule gives right answers.
 5. A numeral stands at the tick that it names, and no two labels of a scale overlap.
 6. The parts fit together once they're cut out, and print at the size that was asked for.
+7. Every ring carries its name, and its name hides no constant when there's another spot for the name.
+8. No scale shows one constant twice, and a warning of no room is only ever about a constant that's
+   missing from that scale.
+9. Every sheet has exactly one 50 mm bar, at its true length.
 
 ## Other rules
 - A stretch begins and ends at round numbers, or at the last tick before an end that isn't one. Of
   the ways to break a scale, the one with the most ticks wins, and then the one with the fewest
-  stretches.
+  stretches. The pattern may change where there's no numeral.
+- A starting or end mark is at its true place, and is a tick too only where its value is an exact
+  decimal. No tick comes closer to it than the minimum gap. If it has no numeral it's dashed, with at
+  least three dashes, and has ink at the baseline and at its full height.
 - A subdivision has to divide its stretch evenly. Ticks may be exactly the minimum gap apart.
 - The ticks inside a stretch are multiples of its step, or round numbers. So twos may go 1, 3, 5 on
   C, but not 9, 11, 13 on T. A stretch whose finest subdivision would break that isn't used.
@@ -48,3 +43,5 @@
 - On a ring, a label also has no room if it's so long that its ends would reach the tallest ticks or
   the next scale. On the usual wheel's dial, that allows a name of about eight letters.
 - The back of a straight rule lists its scales, if the rule is long enough for that.
+- A sheet without the guide gets the bar with the words "Print at 100%: this bar is 50 mm long." They
+  go beside the last part if there's room, and otherwise below it. A disc takes up its whole square.
