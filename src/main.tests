@@ -138,6 +138,27 @@ test "the guide tells how to multiply only on a rule that has C and D" with scen
   })
 }
 
+// All the text on a sheet, so that a sentence can be found wherever its lines break.
+fn prose_of(arguments: Str) -> Text {
+  run_command(arguments).stdout
+    .lines()
+    .filter_map(line => (try line.strip_suffix("</text>")).cut('>').1)
+    .join(" ")
+}
+
+test "the guide goes on to say what to do with a product over 10" with scenarios {
+  with_tool(() => {
+    expect prose_of("straight").contains(
+      "at the other number on C. If that is past the end of D, start with 10 on C instead of 1, and multiply the reading by 10. Print"
+    )
+    expect prose_of("circular").contains(
+      "at the other number on C. If you pass 1 on D on the way, going clockwise, multiply the reading by 10. Print"
+    )
+    expect not prose_of("straight --slide B").contains("the reading")
+    expect not prose_of("circular --dial B").contains("the reading")
+  })
+}
+
 test "the usual rules fit on a sheet of A4" with scenarios {
   with_tool(() => {
     expect run_command("straight").stdout.contains(`width="290mm" height="199.1mm"`)
