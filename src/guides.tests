@@ -1,4 +1,7 @@
-import ./inspection { corners, lines_of, words_of }
+import ./circular
+import ./engraving { Style }
+import ./inspection { corners, is_close, lines_of, words_of }
+import ./straight
 
 type Width = Int where 1 <= it <= 400
 
@@ -21,4 +24,40 @@ test "the bar is as long as the text above it says, from one end stroke to the o
       expect corners(words).all(point => point.y > text[i - 1].at.y)
     }
   }
+}
+
+// What a student gets who does all that the guide says, and no more. It's none if she's left with
+// nothing to read. Places are parts of the way along D, from its 1.
+fn product_by(guide: Part, is_round: Bool, first: F64, second: F64) -> F64? {
+  text = words_of(guide.shapes).map(words => words.text).join(" ")
+  if not text.contains("set 1 on C at one number on D, and read D at the other number on C") {
+    return none
+  }
+
+  place = (first.log10() + second.log10()).round_to(12)
+  tens = if text.contains("multiply the reading by 10") { 10.0 } else { 1.0 }
+  if is_round {
+    has_passed = place >= 1.0 and text.contains("If you pass 1 on D on the way, going clockwise")
+    return 10.0.pow(place.floor_mod(1.0)) * (if has_passed { tens } else { 1.0 })
+  }
+
+  if place <= 1.0 { return 10.0.pow(place) }
+  if not text.contains("If that is past the end of D, start with 10 on C") { return none }
+  10.0.pow(place - 1.0) * tens
+}
+
+// From 1 to just under 10, in hundredths.
+type Factor = Int where 100 <= it < 1000
+
+test "a student who follows the guide gets the product of any two numbers" (a: Factor, b: Factor) {
+  (is_round, style) = (each(false, true), Style { min_gap: 2 })
+  parts = if is_round {
+    circular.Rule { diameter: 80, style, base: [:d], dial: [:c] }.parts()
+  } else {
+    straight.Rule { length: 100, style, top: [], slide: [:c], bottom: [:d] }.parts()
+  }
+
+  guide = parts.first_where(part => part.name == "guide") else panic("a rule has a guide")
+  expect product_by(guide, is_round, F64(a) / 100.0, F64(b) / 100.0) is some(product)
+    and is_close(product, F64(a * b) / 10_000.0)
 }
