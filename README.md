@@ -80,6 +80,8 @@ These are only tested:
   constants.
 - That each scale has a row of its own, that the parts fit together and lie apart on the sheet, and
   the 50 mm bar. This is geometry: no test prints or cuts anything.
+- That a student who follows the printed way to multiply gets the product of any two numbers from 1
+  to 10.
 - The SVG. Two scripts check the built program's against formulas of their own: test/measure.py the
   ticks, and test/read.py the numerals, the constants and the layout.
 

@@ -19,6 +19,8 @@ const steps = """
   Lay the dial on the base and the cursor on the dial, and join them with a paper fastener.
   """
 
+const over_ten = "If you pass 1 on D on the way, going clockwise, multiply the reading by 10."
+
 // Each list of scales goes from the outside in, so the base's last scale faces the dial's first.
 pub data Rule { diameter: Extent, style: Style, base: List<Scale>, dial: List<Scale> }
 
@@ -26,7 +28,7 @@ pub fn Rule.parts(self) -> List<Part> {
   least_diameter = (2.0 * (rim + F64(@base.size + @dial.size) * breadth + hub)).round_to(3)
   if F64(@diameter) < least_diameter { fail Refusal.too_many_rings(least_diameter) }
 
-  guide = guides.assembly(steps, @base, @dial, F64(@diameter))
+  guide = guides.assembly(steps, over_ten, @base, @dial, F64(@diameter))
   [@base_part(), @dial_part(), @cursor_part(), guide]
 }
 

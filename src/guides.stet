@@ -10,9 +10,16 @@ const how_to_multiply =
   "To multiply, set 1 on C at one number on D, and read D at the other number on C."
 
 // The steps, set to about the given width, above a bar that shows whether the print was scaled.
-pub fn assembly(steps: Str, fixed: [Scale], moving: [Scale], wanted_width: F64) -> Part {
+// `over_ten` says how this kind of rule gives a product that's over 10.
+pub fn assembly(
+  steps: Str,
+  over_ten: Str,
+  fixed: [Scale],
+  moving: [Scale],
+  wanted_width: F64,
+) -> Part {
   width = max(wanted_width, check_length)
-  usage = if fixed.has(:d) and moving.has(:c) { how_to_multiply } else { "" }
+  usage = if fixed.has(:d) and moving.has(:c) { "{how_to_multiply} {over_ten}" } else { "" }
   lines = wrap("{steps} {usage} Print at 100%, so that this bar is {check_length} mm long:", width)
   var shapes = List<Shape>(), y = 0.0
   for line in lines {

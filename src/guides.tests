@@ -8,7 +8,7 @@ type Width = Int where 1 <= it <= 400
 test "the bar is as long as the text above it says, from one end stroke to the other" (
   width: Width,
 ) {
-  guide = assembly("Cut along the gray lines.", [:d], [:c], F64(width))
+  guide = assembly("Cut along the gray lines.", "Mind the tens.", [:d], [:c], F64(width))
   text = words_of(guide.shapes)
   expect text.map(words => words.text).join(" ").ends_with("so that this bar is 50 mm long:")
 

@@ -162,7 +162,7 @@ test "the guide goes on to say what to do with a product over 10" with scenarios
 test "the usual rules fit on a sheet of A4" with scenarios {
   with_tool(() => {
     expect run_command("straight").stdout.contains(`width="290mm" height="199.1mm"`)
-    expect run_command("circular").stdout.contains(`width="150mm" height="268.9mm"`)
+    expect run_command("circular").stdout.contains(`width="150mm" height="272.1mm"`)
   })
 }
 

@@ -26,6 +26,9 @@ const steps = """
   Wrap the cursor around the rule, glue its end onto its tab, and read along either of its edges.
   """
 
+const over_ten =
+  "If that is past the end of D, start with 10 on C instead of 1, and multiply the reading by 10."
+
 // Each list of scales goes from top to bottom.
 pub data Rule {
   length: Extent,
@@ -36,7 +39,7 @@ pub data Rule {
 }
 
 pub fn Rule.parts(self) -> List<Part> {
-  guide = guides.assembly(steps, @top + @bottom, @slide, @width())
+  guide = guides.assembly(steps, over_ten, @top + @bottom, @slide, @width())
   [@body_part(), @slide_part(), @cursor_part(), @straps_part(), guide]
 }
 
