@@ -131,6 +131,22 @@ test "a rule is still made if a constant has no room, with a warning" with scena
   })
 }
 
+test "the help's own constant is on all four of the usual wheel's rings that carry constants"
+    with scenarios {
+  with_tool(() => {
+    expect run_command("circular -c g=9.81 -o wheel.svg") == CommandResult {}
+    wheel = read_file("wheel.svg") else panic("it was saved")
+    expect wheel.count(">g<") == 4
+
+    // Only the names that were in its way have moved.
+    plain = run_command("circular -c none").stdout
+    names = wheel.lines().filter(line => line.contains("bold"))
+    expect names.size == 6
+    expect names.filter(line => not plain.contains(line)).filter_map(line => line.cut('>').1)
+      == ["D</text>", "C</text>"]
+  })
+}
+
 test "the guide tells how to multiply only on a rule that has C and D" with scenarios {
   with_tool(() => {
     expect run_command("circular").stdout.contains("multiply,")
