@@ -1,0 +1,150 @@
+// How a ring's name and its constants share the room, judged by the labels as they were drawn.
+import ./constants { Constant }
+import ./drawings { Part, Point }
+import ./engraving { Style }
+import ./inspection { along, shapes_of, words_of }
+import ./scales { Scale }
+import ./sizes
+import ./tracks { Side }
+
+type Carrier = Scale where it is :c | :d | :ci | :di | :a | :b
+
+// No ring of a rule is smaller, since it would reach the fastener.
+type Radius = sizes.Mm where 15.2 <= it <= 60
+
+// From the starting mark, in tenths of a millimeter. The ring's name begins at about -35.
+type Nearby = Int where -100 <= it <= 60
+type Letters = Int where 1 <= it <= 4
+type Wishes = List<(Nearby, Letters)> where 1 <= it.size <= 5
+
+// A ring, with constants that crowd around its name.
+data Crowd { scale: Carrier, radius: Radius, side: Side, wishes: Wishes }
+
+// The middle of a label and its width, in millimeters along the ring.
+data Box { at: F64, width: F64 }
+
+fn Crowd.track(self) -> Track {
+  Track { spine: :ring(Point { x: 0.0, y: 0.0 }, F64(@radius)), side: @side, is_on_edge: false }
+}
+
+fn Crowd.length(self) -> F64 { @track().lane_length() }
+
+fn Crowd.name_of(self, index: Int) -> Text { "ghnop"[index..index + 1].repeat(@wishes[index].1) }
+
+// Where a constant's label may go, from the best spot to the worst.
+fn Crowd.spots_for(self, index: Int) -> List<Box> {
+  width = Font.constant.width_of(@name_of(index))
+  List
+    .filled_by(51, i => if i % 2 == 0 { -i / 2 } else { (i + 1) / 2 })
+    .map(shift => Box { at: F64(@wishes[index].0 + shift) / 10.0, width })
+}
+
+// The ring's labels, if it's given the first so many of the constants.
+fn Crowd.drawn(self, count: Int) -> List<Words> {
+  constants = List.filled_by(count, i => {
+    place = F64(@wishes[i].0) / 10.0 / @length()
+    base = if @scale is :a | :b { 100.0 } else { 10.0 }
+    Constant { name: @name_of(i), value: base.pow(if @scale.is_inverted { -place } else { place }) }
+  })
+
+  var part = Part { name: "part", width: 0.0, height: 0.0, shapes: [] }
+  engraving.engrave(edit part, @scale, @track(), Style { min_gap: 1.5, constants })
+  row = words_of(shapes_of(part, @scale))
+  missing = constants.filter(constant => row.all(words => words.text != constant.name))
+  expect part.omissions
+    == missing.map(constant => "there's no room for {constant.name} on the {@scale.title()} scale")
+  row
+}
+
+fn Crowd.boxes(self, row: [Words], font: Font) -> List<Box> {
+  row.filter(words => words.font == font).map(words => {
+    Box { at: along(@track(), words.at) * @length(), width: font.width_of(words.text) }
+  })
+}
+
+fn Crowd.between(self, a: F64, b: F64) -> F64 {
+  (a - b - ((a - b) / @length()).round() * @length()).abs()
+}
+
+// Two labels keep 0.6 mm apart, but their ends are rounded to micrometers.
+const surely_apart = 0.602
+const barely_apart = 0.598
+
+fn Crowd.is_free(self, box: Box, taken: [Box], space: F64 = surely_apart) -> Bool {
+  taken.all(other => @between(box.at, other.at) >= (box.width + other.width) / 2.0 + space)
+}
+
+// How near the mark the ring's name could be, found by trying every twentieth of a millimeter.
+fn Crowd.nearest_for_name(self, taken: [Box]) -> F64? {
+  width = Font.title.width_of(@scale.title())
+  var at = 0.0
+  while at <= @length() / 2.0 {
+    if @is_free(Box { at, width }, taken) or @is_free(Box { at: -at, width }, taken) { return at }
+    at += 0.05
+  }
+
+  none
+}
+
+// Gives each constant in turn its best free spot, and returns all that's then taken. It's none if
+// one has no spot, or if rounding could decide which it gets.
+fn Crowd.with_every_constant(self, fixed: [Box]) -> List<Box>? {
+  var taken = copy fixed
+  for i in 0..@wishes.size {
+    spots = @spots_for(i)
+    spot = try spots.first_where(spot => @is_free(spot, taken, barely_apart))
+    if not @is_free(spot, taken) { return none }
+    taken.push(spot)
+  }
+
+  taken
+}
+
+fn expect_fair_shares(crowd: Crowd) {
+  (plain, row) = (crowd.drawn(0), crowd.drawn(crowd.wishes.size))
+  (large, marked) = (crowd.boxes(row, :numeral), crowd.boxes(row, :constant))
+  [usual] = crowd.boxes(plain, :title) else panic("a ring has one name")
+  [name] = crowd.boxes(row, :title) else panic("a ring has one name")
+  expect row.any(words => words.font is :title and words.text == crowd.scale.title())
+  expect crowd.is_free(name, large + marked + crowd.boxes(row, :small), barely_apart)
+  expect row.filter(words => words.font is :numeral)
+    == plain.filter(words => words.font is :numeral)
+
+  // A constant is missing only if each spot for it is taken, or would leave the name with none.
+  for i in 0..crowd.wishes.size {
+    if row.any(words => words.text == crowd.name_of(i)) { continue }
+    if not crowd.track().holds(crowd.name_of(i), :constant) { continue }
+    for spot in crowd.spots_for(i) {
+      expect not crowd.is_free(spot, large + marked)
+        or crowd.nearest_for_name(large + marked + [spot]) is none
+    }
+  }
+
+  // Nor may the name hide one by pushing another into its way.
+  are_held = every i in 0..crowd.wishes.size { crowd.track().holds(crowd.name_of(i), :constant) }
+  if are_held and crowd.with_every_constant(large) is some(taken) {
+    expect marked.size == crowd.wishes.size or crowd.nearest_for_name(taken) is none
+  }
+
+  // The name moves only if it has to, and then no free spot is nearer to the mark.
+  if name != usual {
+    expect not crowd.is_free(usual, marked)
+    expect not are_held or crowd.with_every_constant(large + [usual]) is none
+    if crowd.nearest_for_name(large + marked) is some(nearest) {
+      expect crowd.between(name.at, 0.0) <= nearest
+    }
+  }
+}
+
+test "a ring keeps its name, which hides no constant if it could stand elsewhere" (crowd: Crowd) {
+  expect_fair_shares(crowd)
+}
+
+test "so it does for any two constants near the top of the usual wheel, or of the smallest" {
+  (scale, radius) = (each(Scale.c, :ci, :a), each(Radius(47.4), Radius(15.2)))
+  for first in -90..=50 by 10 {
+    for second in -90..=50 by 10 {
+      expect_fair_shares(Crowd { scale, radius, side: :below, wishes: [(first, 1), (second, 1)] })
+    }
+  }
+}
