@@ -40,6 +40,10 @@ None.
 - Constants go on C, D, CI, DI, A and B. One that's off the scale is moved onto it by tens, or on A
   and B by hundreds. Its pointer isn't a tick, and needn't keep the gap. If its name has no room
   within 2.5 mm, it's left off that scale, with a warning.
+- A ring's name stands just before its starting mark. It moves only if a constant would otherwise be
+  left off, even by way of another constant that it pushed aside, and then to the free spot nearest
+  the mark, on either side. Large numerals stay as they are, and small ones give way. If it has no
+  other spot it stays, and the constant is left off. Constants get room in the order of their list.
 - On a ring, a label also has no room if it's so long that its ends would reach the tallest ticks or
   the next scale. On the usual wheel's dial, that allows a name of about eight letters.
 - The back of a straight rule lists its scales, if the rule is long enough for that.

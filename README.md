@@ -38,6 +38,8 @@ paper fastener for a circular one.
 Numerals are shortened. A small `.5` between 2 and 3 is 2.5, and `2k` is 2000. K gives only 1, 10,
 100 and 1000 in full, so its `3` after 100 is 300. Red scales run backward.
 
+A ring's name stands just before its starting mark, and moves aside if it would hide a constant.
+
 The exit code is 2 if the rule can't be made as asked, and 1 if it can't be saved.
 
 ## What's proved, and what's tested
@@ -63,6 +65,8 @@ labels, so they say nothing about the drawing.
 - No room along a scale is given out to two labels, and room that's free is given to the first that
   asks. Which spots a label asks for, that a ring's two ends count as one place, and that labels are
   drawn inside their room are only tested.
+- The search for a new spot for a ring's name finds the free room that's nearest to either end of
+  the scale, and finds none only if there is none. When the name moves is only tested.
 
 These are only tested:
 
@@ -74,6 +78,8 @@ These are only tested:
 - Numerals, which are read back against their ticks on straight scales and rings, roomy and cramped.
 - Tick heights, the constants' values and pointers, and that a constant is left off only for want of
   room.
+- That every ring has its name, which moves only for a constant that it would hide, and costs no
+  large numeral by moving.
 - That labels are upright and overlap nothing. Text is taken to be as tall as its capitals, so the
   tail of a g may touch its pointer. Its widths are estimates, for Helvetica or Arial, and are
   compared with those fonts only for the characters of numerals, scales' names and the known

@@ -24,13 +24,17 @@ pub fn engrave(edit part: Part, scale: Scale, track: Track, style: Style) {
     and labels.add_names(scale.title(), scale.formula, numerals.ink_of(scale))
   if not has_room { fail Refusal.no_room_for_numerals(scale) }
   large = numerals.add_large(scale, ticks, edit labels)
+  wanted = style.constants.filter_map(constant => {
+    (constant.name, scale.place(try constant.offset(scale.curve)))
+  })
+
   var pointers = List<Shape>()
-  for constant in style.constants {
-    place = scale.place(constant.offset(scale.curve) else continue)
-    if labels.add_near(constant.name, :constant, :blue, labels.distance(place)) is some(distance) {
+  for i, spot in labels.add_constants(wanted) {
+    (name, place) = wanted[i]
+    if spot is some(distance) {
       pointers.extend(pointer(track, place, distance))
     } else {
-      part.omissions.push("there's no room for {constant.name} on the {scale.title()} scale")
+      part.omissions.push("there's no room for {name} on the {scale.title()} scale")
     }
   }
 

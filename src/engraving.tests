@@ -363,6 +363,20 @@ test "on a ring, a name may move across the starting mark to find room" {
   expect words_of(shapes_of(part, :ci)).any(words => words.text == "g")
 }
 
+test "a ring's name stays if it has no other spot, and the constant is left off" {
+  track = ring(30.0, :below)
+  late = Constant { name: "g", value: 1.04 }
+  expect engraved_on(track, :di, Style { min_gap: 0.5, constants: [late] }).omissions.is_empty()
+
+  // These fill the rest of the ring.
+  others = List.filled_by(93, i => Constant { name: "{i}", value: 10.0.pow(F64(i + 5) / 100.0) })
+  full = engraved_on(track, :di, Style { min_gap: 0.5, constants: others + [late] })
+  plain = engraved_on(track, :di, Style { min_gap: 0.5 })
+  expect words_of(shapes_of(full, :di)).filter(words => words.font is :title or words.text == "g")
+    == words_of(shapes_of(plain, :di)).filter(words => words.font is :title)
+  expect full.omissions.has("there's no room for g on the DI scale")
+}
+
 // How far apart two places are along the labels, in millimeters. On a ring, it's the shorter way.
 fn between(track: Track, a: F64, b: F64) -> F64 {
   turns = if track.spine is :ring(_, _) { (a - b).round() } else { 0.0 }

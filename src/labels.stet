@@ -1,6 +1,6 @@
 // Sets text along a scale, wherever there's still room for it.
 import ./drawings { Font, Ink, Shape, Words }
-import ./lanes { Lane }
+import ./lanes { Lane, Span }
 import ./scales { Offset }
 import ./tracks { Track }
 
@@ -16,7 +16,15 @@ const ring_title_space = 2.3
 // How far a constant's name may move from its pointer, in tenths of a millimeter.
 const max_shift_tenths = 25
 
-pub type Labels { track: Track, lane: Lane, pub readonly shapes: List<Shape> }
+// A ring's name, which may have to move. `index` is its place among the shapes.
+data RingName { title: Text, ink: Ink, index: Int, span: Span }
+
+pub type Labels {
+  track: Track,
+  lane: Lane,
+  ring_name: RingName? = none,
+  pub readonly shapes: List<Shape>,
+}
 
 pub fn Labels.new(track: Track) -> Labels {
   Labels {
@@ -36,16 +44,55 @@ pub fn Labels.add(edit self, text: Str, font: Font, ink: Ink, distance: F64) -> 
   true
 }
 
-// Sets the text as near to a distance as there's room, and returns where that was.
-pub fn Labels.add_near(edit self, text: Str, font: Font, ink: Ink, distance: F64) -> F64? {
+// Sets the name of each constant near its place, and moves a ring's name only if one needs that.
+// Returns the distance of each from the starting mark, or none for one that had no room.
+pub fn Labels.add_constants(edit self, wanted: [(Text, Offset)]) -> List<F64?> {
+  var retry = copy self
+  spots = wanted.map(((text, place)) => {
+    @add_near(text, place, may_move_name: false) else @add_near(text, place, may_move_name: true)
+  })
+
+  if @ring_name is none or spots.all(spot => spot is not none) { return spots }
+
+  // A constant that stepped around the ring's name may have taken a later one's room. So try again
+  // with the name giving way at once. The earliest constant that just one try shows decides.
+  retried = wanted.map(((text, place)) => retry.add_near(text, place, may_move_name: true))
+  if retried.map(spot => spot is not none) <= spots.map(spot => spot is not none) { return spots }
+  self = retry
+  retried
+}
+
+// Sets a constant's name as near to its place as there's room, and returns where that was.
+fn Labels.add_near(edit self, text: Str, place: Offset, may_move_name: Bool) -> F64? {
+  distance = @distance(place)
   for tenths in 0..=max_shift_tenths {
     for sign in [1.0, -1.0] {
       shifted = @track.on_lane(distance + sign * F64(tenths) / 10.0) else continue
-      if @add(text, font, ink, shifted) { return shifted }
+      if may_move_name { @move_name_for(text, :constant, shifted) }
+      if @add(text, :constant, :blue, shifted) { return shifted }
     }
   }
 
   none
+}
+
+// Moves a ring's name to another spot, if there is one and nothing else keeps the text from here.
+fn Labels.move_name_for(edit self, text: Str, font: Font, distance: F64) {
+  name = @ring_name else return
+  wanted = span_of(font.width_of(text), distance)
+  is_in_the_way = name.span.start < wanted.end and wanted.start < name.span.end
+  if not (is_in_the_way and @track.holds(text, font)) { return }
+
+  var trial = copy @lane
+  trial.release(name.span)
+  if not trial.reserve(wanted) { return }
+  length = lanes.span(0.0, @track.lane_length()).end
+  span = trial.room_near_ends(name.span.end - name.span.start, length) else return
+
+  @lane.release(name.span)
+  if not @lane.reserve(span) { panic("it was free in the trial") }
+  @shapes[name.index] = @words(name.title, :title, name.ink, span.middle())
+  @ring_name = RingName { ..name, span }
 }
 
 // Numbers the marks, of which the first is the one at the scale's low end. A mark whose text is
@@ -67,7 +114,11 @@ pub fn Labels.add_names(edit self, title: Str, formula: Str, ink: Ink) -> Bool {
   length = @track.lane_length()
   half_title = Font.title.width_of(title) / 2.0
   if @track.spine is :ring(_, _) {
-    return @add(title, :title, ink, length - ring_title_space - half_title)
+    distance = length - ring_title_space - half_title
+    if not @add(title, :title, ink, distance) { return false }
+    span = span_of(Font.title.width_of(title), distance)
+    @ring_name = RingName { title, ink, index: @shapes.size - 1, span }
+    return true
   }
 
   @draw(title, :title, ink, -overhang - half_title)
@@ -76,12 +127,20 @@ pub fn Labels.add_names(edit self, title: Str, formula: Str, ink: Ink) -> Bool {
 }
 
 fn Labels.reserve(edit self, width: F64, distance: F64) -> Bool {
+  @lane.reserve(span_of(width, distance))
+}
+
+fn span_of(width: F64, distance: F64) -> Span {
   reach = width / 2.0 + padding
-  @lane.reserve(lanes.span(distance - reach, distance + reach))
+  lanes.span(distance - reach, distance + reach)
 }
 
 fn Labels.draw(edit self, text: Str, font: Font, ink: Ink, distance: F64) {
+  @shapes.push(@words(text, font, ink, distance))
+}
+
+fn Labels.words(self, text: Str, font: Font, ink: Ink, distance: F64) -> Shape {
   along = distance / @track.lane_length()
   at = @track.point(along, @track.baseline(font))
-  @shapes.push(:words(Words { text, font, ink, at, turn: @track.turn(along) }))
+  :words(Words { text, font, ink, at, turn: @track.turn(along) })
 }

@@ -140,7 +140,7 @@ test "a ring keeps its name, which hides no constant if it could stand elsewhere
   expect_fair_shares(crowd)
 }
 
-test "so it does for any two constants near the top of the usual wheel, or of the smallest" {
+test "the name hides neither of two constants near the top of the usual dial, or of the smallest" {
   (scale, radius) = (each(Scale.c, :ci, :a), each(Radius(47.4), Radius(15.2)))
   for first in -90..=50 by 10 {
     for second in -90..=50 by 10 {

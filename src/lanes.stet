@@ -27,10 +27,63 @@ pub fn Lane.reserve(edit self, span: Span) -> Bool {
   true
 }
 
+// Gives a span back.
+pub fn Lane.release(edit self, span: Span) {
+  claim @taken == (old @taken).filter(other => other != span)
+
+  @taken.retain(other => other != span)
+}
+
+spec fn is_clear(taken: [Span], start: Int, width: Int) -> Bool {
+  every other in taken { other.end <= start or start + width <= other.start }
+}
+
+// Of the free spans of that width between 0 and `length`, the nearest to either of those ends.
+pub fn Lane.room_near_ends(self, width: Int, length: Int) -> Span? {
+  claim if result is some(room) {
+    0 <= room.start
+      and room.end == room.start + width
+      and room.end <= length
+      and is_clear(@taken, room.start, width)
+  }
+
+  claim every rival in 0..=length - width {
+    if is_clear(@taken, rival, width) {
+      result is some(room)
+        and min(room.start, length - room.end) <= min(rival, length - width - rival)
+    }
+  }
+
+  var first = 0, last = length - width
+  while @obstacle(first, width) is some(other) {
+    invariant first >= 0 and every start in 0..first { not is_clear(@taken, start, width) }
+
+    first = other.end
+  }
+
+  while @obstacle(last, width) is some(other) {
+    invariant last <= length - width
+    invariant every start in last + 1..=length - width { not is_clear(@taken, start, width) }
+
+    last = other.start - width
+  }
+
+  if first > last { return none }
+  start = if first < length - width - last { first } else { last }
+  Span { start, end: start + width }
+}
+
+fn Lane.obstacle(self, start: Int, width: Int) -> Span? {
+  @taken.first_where(other => other.start < start + width and start < other.end)
+}
+
 // The span between two distances in millimeters.
 pub fn span(start: F64, end: F64) -> Span {
   Span { start: micrometers(start), end: micrometers(end) }
 }
+
+// In millimeters.
+pub fn Span.middle(self) -> F64 { F64(@start + @end) / 2000.0 }
 
 fn micrometers(mm: F64) -> Int {
   (mm * 1000.0).round().to_int() else panic("a rule is finite")
