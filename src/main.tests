@@ -147,6 +147,21 @@ test "the help's own constant is on all four of the usual wheel's rings that car
   })
 }
 
+test "a constant that's given twice counts once" with scenarios {
+  with_tool(() => {
+    expect run_command("straight -c pi,e,pi -o twice.svg") == CommandResult {}
+    expect read_file("twice.svg") == run_command("straight -c pi,e").stdout
+  })
+}
+
+test "one printed name with two values is refused" with scenarios {
+  with_tool(() => {
+    expect refusal_of("straight -c radian,R=8.314 -o clash.svg").contains(" R two values")
+    expect refusal_of("circular -c g=9.81,pi,g=32.2 -o clash.svg").contains(" g two values")
+    expect read_file("clash.svg") is none
+  })
+}
+
 test "the guide tells how to multiply only on a rule that has C and D" with scenarios {
   with_tool(() => {
     expect run_command("circular").stdout.contains("multiply,")
