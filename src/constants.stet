@@ -5,6 +5,9 @@ import ./scales { Curve, Offset, full_length }
 pub type Magnitude = F64 where it > 0.0 and it.is_finite()
 pub data Constant { name: Text, value: Magnitude }
 
+// SVG shows any run of white space as one space.
+fn Constant.printed_name(self) -> Text { @name.words().list().join(" ") }
+
 // The constants that can be asked for by a word.
 pub table Known | symbol: Str | value: Magnitude {
   pi            | "π"         | pi
@@ -30,6 +33,38 @@ pub fn Constant.offset(self, curve: Curve) -> Offset? {
 
 // Constants as they're written on the command line: pi,g=9.81 or none.
 pub data ConstantList { constants: List<Constant> }
+
+// The constants that a rule marks: each once, at its first place in the list.
+pub fn ConstantList.to_mark(self) -> List<Constant> {
+  // No name is marked twice, nothing is made up, and nothing that was asked for is lost.
+  claim if succeeds { are_named_apart(result) }
+  claim if succeeds {
+    every marked in result { has_same(@constants, marked) }
+  }
+
+  claim if succeeds {
+    every given in @constants { has_same(result, given) }
+  }
+
+  // It's refused just if a name has two values.
+  claim fails == any a in @constants {
+    any b in @constants { a.printed_name() == b.printed_name() and a.value != b.value }
+  }
+
+  @constants
+}
+
+spec fn are_named_apart(constants: [Constant]) -> Bool {
+  every j in 0..constants.size {
+    every i in 0..j { constants[i].printed_name() != constants[j].printed_name() }
+  }
+}
+
+spec fn has_same(constants: [Constant], wanted: Constant) -> Bool {
+  any other in constants {
+    other.printed_name() == wanted.printed_name() and other.value == wanted.value
+  }
+}
 
 pub ConstantList is Shown {
   fn text(self) -> Text {

@@ -121,7 +121,7 @@ fn output_of(command: Command, style: Style) -> Output {
 
 fn main() -> u8 {
   options = cli.read<Options>("sliderule") catch e { return cli.report(e) }
-  style = Style { min_gap: options.gap, constants: options.constants.constants }
+  style = Style { min_gap: options.gap, constants: options.constants.to_mark() }
   output = output_of(options.command, style) catch refusal {
     return io.report(2, "sliderule: {system.unquoted_line(refusal.message())}")
   }

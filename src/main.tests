@@ -162,6 +162,49 @@ test "one printed name with two values is refused" with scenarios {
   })
 }
 
+// Ways to ask for a constant. Those with the same `value` stand for the same number.
+table Wish    | argument: Str         | printed: Str | value: Int {
+  pi          | "pi"                  | "π"          | 1
+  pi_in_full  | "π=3.141592653589793" | "π"          | 1
+  pi_renamed  | "p=3.141592653589793" | "p"          | 1
+  radian      | "radian"              | "R"          | 2
+  gas         | "R=8.314"             | "R"          | 3
+  g           | "g=9.81"              | "g"          | 4
+  g_respelled | " g = 981e-2"         | "g"          | 4
+  g_tenfold   | "g=98.1"              | "g"          | 5
+  capital_g   | "G=6.674"             | "G"          | 6
+}
+
+type Wishes = List<Wish> where 1 <= it.size <= 5
+
+test "however constants are repeated, a scale shows each once or has one warning for it" (
+  wishes: Wishes,
+  is_round: Bool,
+) with scenarios {
+  with_tool(() => {
+    rule = if is_round {
+      "circular -d 80 --base D --dial C -p dial"
+    } else {
+      "straight -l 100 --top none --bottom D --slide C -p slide"
+    }
+
+    result = run_command("{rule} -g 2 -c '{wishes.map(wish => wish.argument).join(",")}'")
+    if wishes.any(a => wishes.any(b => a.printed == b.printed and a.value != b.value)) {
+      expect result.exit_code == 2 and result.stdout == "" and result.stderr.contains("two values")
+      return
+    }
+
+    var firsts = List<Wish>()
+    for wish in wishes {
+      expect result.stdout.count(">{wish.printed}<") + result.stderr.count("for {wish.printed} on")
+        == 1
+      if firsts.all(first => first.printed != wish.printed) { firsts.push(wish) }
+    }
+
+    expect result == run_command("{rule} -g 2 -c '{firsts.map(wish => wish.argument).join(",")}'")
+  })
+}
+
 test "the guide tells how to multiply only on a rule that has C and D" with scenarios {
   with_tool(() => {
     expect run_command("circular").stdout.contains("multiply,")
