@@ -40,6 +40,9 @@ None.
 - Constants go on C, D, CI, DI, A and B. One that's off the scale is moved onto it by tens, or on A
   and B by hundreds. Its pointer isn't a tick, and needn't keep the gap. If its name has no room
   within 2.5 mm, it's left off that scale, with a warning.
+- Constants' names are compared as they're printed, so `radian` is R, case counts, and a run of spaces
+  is one space. Values are compared as numbers, so 9.81 and 98.1 are two. Like any other bad
+  `--constants`, a name with two values is refused by the listings too.
 - A ring's name stands just before its starting mark. It moves only if a constant would otherwise be
   left off, even by way of another constant that it pushed aside, and then to the free spot nearest
   the mark, on either side. Large numerals stay as they are, and small ones give way. If it has no

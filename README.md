@@ -38,6 +38,10 @@ paper fastener for a circular one.
 Numerals are shortened. A small `.5` between 2 and 3 is 2.5, and `2k` is 2000. K gives only 1, 10,
 100 and 1000 in full, so its `3` after 100 is 300. Red scales run backward.
 
+A constant that's listed twice counts once, at its first place, and one printed name with two values
+is refused. A repeated option, such as `-c` or `--top`, keeps only its last value, so put all your
+constants in one list. Only `--part` adds up.
+
 A ring's name stands just before its starting mark, and moves aside if it would hide a constant.
 
 The exit code is 2 if the rule can't be made as asked, and 1 if it can't be saved.
@@ -67,6 +71,10 @@ labels, so they say nothing about the drawing.
   drawn inside their room are only tested.
 - The search for a new spot for a ring's name finds the free room that's nearest to either end of
   the scale, and finds none only if there is none. When the name moves is only tested.
+
+Of the list of constants, it's proved that each printed name goes to the scales once, with the value
+that it was given, and that the list is refused for two values just if a name has two. Their order,
+and which names print alike, are only tested.
 
 These are only tested:
 

@@ -1,5 +1,6 @@
 // Named constants, such as π, which are marked on the scales that multiply and divide.
 import math { pi }
+import ./refusals { Refusal }
 import ./scales { Curve, Offset, full_length }
 
 pub type Magnitude = F64 where it > 0.0 and it.is_finite()
@@ -51,7 +52,24 @@ pub fn ConstantList.to_mark(self) -> List<Constant> {
     any b in @constants { a.printed_name() == b.printed_name() and a.value != b.value }
   }
 
-  @constants
+  var marked = List<Constant>(), names = List<Text>()
+  for at, constant in @constants {
+    invariant names.size == marked.size
+    invariant every i in 0..marked.size { names[i] == marked[i].printed_name() }
+    invariant are_named_apart(marked)
+    invariant every kept in marked { has_same(@constants, kept) }
+    invariant every i in 0..at { has_same(marked, @constants[i]) }
+
+    name = constant.printed_name()
+    if names.find(name) is some(first) {
+      if marked[first].value != constant.value { fail Refusal.two_values(constant.name) }
+    } else {
+      marked.push(constant)
+      names.push(name)
+    }
+  }
+
+  marked
 }
 
 spec fn are_named_apart(constants: [Constant]) -> Bool {

@@ -32,3 +32,15 @@ test "a constant that's off the scale moves by tens on C, and by hundreds on A" 
   expect Constant { name: "k", value: each(0.02, 200.0) }.offset(:square) == Curve.square.offset(2)
   expect Constant { name: "k", value: each(0.2, 2000.0) }.offset(:square) == Curve.square.offset(20)
 }
+
+fn marked_of(text: Str) -> Text {
+  list = ConstantList.read(text) else panic("it's a list")
+  ConstantList { constants: list.to_mark() }.text()
+}
+
+test "names are compared as they're printed" {
+  expect marked_of("mm in=25.4,e,mm  in=25.40,mm\tin=25.4,mmin=2") == "mm in=25.4,e,mmin=2"
+  expect marked_of("mm  in=2.54,mm in=25.4") fails :two_values("mm in")
+  expect marked_of("e,e=2.718") fails :two_values("e")
+  expect marked_of("pi,pi=3,g=9.81,G=6.674") == "pi,pi=3,g=9.81,G=6.674"
+}

@@ -105,8 +105,9 @@ fn picture_of(all_parts: [Part], names: [Text]) -> Output {
   }
 }
 
-fn output_of(command: Command, style: Style) -> Output {
-  match command {
+fn output_of(given: Options) -> Output {
+  style = Style { min_gap: given.gap, constants: given.constants.to_mark() }
+  match given.command {
     :straight(options) => picture_of(options.rule(style).parts(), options.part)
     :circular(options) => picture_of(options.rule(style).parts(), options.part)
     :scales => Output { text: listings.of_scales() }
@@ -121,8 +122,7 @@ fn output_of(command: Command, style: Style) -> Output {
 
 fn main() -> u8 {
   options = cli.read<Options>("sliderule") catch e { return cli.report(e) }
-  style = Style { min_gap: options.gap, constants: options.constants.to_mark() }
-  output = output_of(options.command, style) catch refusal {
+  output = output_of(options) catch refusal {
     return io.report(2, "sliderule: {system.unquoted_line(refusal.message())}")
   }
 

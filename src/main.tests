@@ -162,6 +162,13 @@ test "one printed name with two values is refused" with scenarios {
   })
 }
 
+test "a repeated option keeps its last value" with scenarios {
+  with_tool(() => {
+    expect run_command("straight -l 100 -c g=1,g=2 --top K -c g=3 --top A")
+      == run_command("straight -l 100 -c g=3 --top A")
+  })
+}
+
 // Ways to ask for a constant. Those with the same `value` stand for the same number.
 table Wish    | argument: Str         | printed: Str | value: Int {
   pi          | "pi"                  | "π"          | 1

@@ -6,6 +6,7 @@ pub type Refusal =
   | no_room_for_numerals(Scale)
   | too_many_rings(least_diameter: F64)
   | unknown_part(known: List<Text>)
+  | two_values(name: Text)
 
 pub fn Refusal.message(self) -> Text {
   match self {
@@ -16,5 +17,6 @@ pub fn Refusal.message(self) -> Text {
     :too_many_rings(least_diameter) =>
       "that many scales need a --diameter of at least {least_diameter} mm"
     :unknown_part(known) => "--part has to be one of {known.join(", ")}"
+    :two_values(name) => "--constants gives {name} two values. Leave one out, or rename it"
   }
 }
