@@ -38,6 +38,9 @@ paper fastener for a circular one.
 Numerals are shortened. A small `.5` between 2 and 3 is 2.5, and `2k` is 2000. K gives only 1, 10,
 100 and 1000 in full, so its `3` after 100 is 300. Red scales run backward.
 
+A dashed mark is the start or the end of a scale, where that isn't a round number and so has no
+numeral. Line scales up by it, but don't count it as a tick: the one that starts T is 5.71, not 6.
+
 A constant that's listed twice counts once, at its first place, and one printed name with two values
 is refused. A repeated option, such as `-c` or `--top`, keeps only its last value, so put all your
 constants in one list. Only `--part` adds up.
@@ -84,8 +87,8 @@ These are only tested:
   number is never passed over for ticks that are less round.
 - The gap around a circle, as a straight line between ticks.
 - Numerals, which are read back against their ticks on straight scales and rings, roomy and cramped.
-- Tick heights, the constants' values and pointers, and that a constant is left off only for want of
-  room.
+- Tick heights, which marks are dashed, the constants' values and pointers, and that a constant is
+  left off, with a warning, only for want of room.
 - That every ring has its name, which moves only for a constant that it would hide, and costs no
   large numeral by moving.
 - That labels are upright and overlap nothing. Text is taken to be as tall as its capitals, so the

@@ -2,12 +2,15 @@
 
 pub data Point { x: F64, y: F64 }
 
-pub table Pen | color: Str | width: F64 | dashes: Str? {
-  tick        | "#000"     | 0.15       | none
-  spine       | "#000"     | 0.1        | none
-  cut         | "#777"     | 0.1        | none
-  pointer     | "#1545b0"  | 0.15       | none
-  fold        | "#777"     | 0.15       | "2 1.5"
+// `class` is what the SVG calls the line. A dashed tick's dashes are spaced so that a starting or
+// end mark has ink at the spine and at its tip, whether or not its foot runs past an edge.
+pub table Pen | class: Str | color: Str | width: F64 | dashes: Str? {
+  tick        | "tick"     | "#000"     | 0.15       | none
+  dashed_tick | "tick"     | "#000"     | 0.15       | "0.45 0.3"
+  spine       | "spine"    | "#000"     | 0.1        | none
+  cut         | "cut"      | "#777"     | 0.1        | none
+  pointer     | "pointer"  | "#1545b0"  | 0.15       | none
+  fold        | "fold"     | "#777"     | 0.15       | "2 1.5"
 }
 
 pub table Ink | color: Str {

@@ -1,6 +1,6 @@
 // Draws one scale on its track.
 import ./constants { Constant }
-import ./drawings { Part, Shape }
+import ./drawings { Part, Pen, Shape }
 import ./grades { Grade }
 import ./graduations
 import ./labels { Labels }
@@ -47,11 +47,16 @@ pub fn engrave(edit part: Part, scale: Scale, track: Track, style: Style) {
     tick_grades[index] = grades.taller(tick_grades[index], :medium)
   }
 
-  // The marks at the ends are always drawn, and stand for any ticks that are there.
-  var shapes = track.marks().map(place => stroke(track, place, :tallest))
+  // The marks at the ends are always drawn, and stand for any ticks that are there. One without a
+  // numeral is dashed, so that it isn't taken for the nearest round number.
+  var shapes = track.marks().map(place => {
+    is_numbered = numerals.is_mark_numbered(scale, ticks, track, place)
+    stroke(if is_numbered { :tick } else { :dashed_tick }, track, place, :tallest)
+  })
+
   for i, tick in ticks {
     if tick.offset == 0 or tick.offset == full_length { continue }
-    shapes.push(stroke(track, scale.place(tick.offset), tick_grades[i]))
+    shapes.push(stroke(:tick, track, scale.place(tick.offset), tick_grades[i]))
   }
 
   if not track.is_on_edge { shapes.push(track.spine_shape()) }
@@ -60,9 +65,9 @@ pub fn engrave(edit part: Part, scale: Scale, track: Track, style: Style) {
   part.shapes.push(:group("scale {scale.title()}", shapes))
 }
 
-fn stroke(track: Track, place: Offset, grade: Grade) -> Shape {
+fn stroke(pen: Pen, track: Track, place: Offset, grade: Grade) -> Shape {
   fraction = tracks.fraction(place)
-  :line(:tick, track.point(fraction, track.foot()), track.point(fraction, grade.height))
+  :line(pen, track.point(fraction, track.foot()), track.point(fraction, grade.height))
 }
 
 // A constant's pointer starts above the short ticks, so that it isn't counted as one of them. Its

@@ -1,7 +1,7 @@
 import ./constants { Known }
 import ./drawings { Font, Point, Words }
 import ./inspection {
-  along, are_apart, corners, height, is_at, is_close, lines_of, shapes_of, words_of,
+  along, are_apart, corners, height, is_at, is_close, lines_of, shapes_of, ticks_in, words_of,
 }
 import ./scales { Value }
 import ./sizes { Extent }
@@ -167,7 +167,7 @@ test "each numeral, as it's read, stands at a tick for that value" (
   min_gap: UsualGap,
 ) {
   shapes = engraved(scale, length, min_gap)
-  feet = lines_of(shapes, :tick).map(((foot, _)) => foot.x)
+  feet = ticks_in(shapes).map(((foot, _)) => foot.x)
   row = left_to_right(shapes)
   var rising = copy row[1..row.size - 1], previous: Value = 0
   if scale.is_inverted { rising.reverse() }
@@ -196,7 +196,7 @@ fn rising_numerals(track: Track, scale: Scale, shapes: [Shape]) -> List<Words> {
 
 fn expect_true_numerals(track: Track, scale: Scale, part: Part) {
   shapes = shapes_of(part, scale)
-  tips = lines_of(shapes, :tick).map(((_, tip)) => tip)
+  tips = ticks_in(shapes).map(((_, tip)) => tip)
   var previous: Value = 0
   for words in rising_numerals(track, scale, shapes) {
     value: Value? = if words.text == "e" { none } else { read_numeral(scale, words.text, previous) }
@@ -253,7 +253,7 @@ test "a tick is as tall as its value is round, and taller if it has a numeral" (
   shapes = shapes_of(sample.engraved() else return, scale)
   row = rising_numerals(track, scale, shapes)
   graduation = graduations.of_scale(scale, track.gap(sample.min_gap()) else panic("it was drawn"))
-  for (foot, tip) in lines_of(shapes, :tick) {
+  for (foot, tip) in ticks_in(shapes) {
     place = along(track, tip)
     expect is_at(track, foot, place)
     expect is_close(height(track, foot), if sample.is_on_edge { -0.8 } else { 0.0 })
@@ -277,6 +277,34 @@ test "a tick is as tall as its value is round, and taller if it has a numeral" (
 
     expect is_close(height(track, tip), expected)
   }
+}
+
+fn expect_dashed_marks(track: Track, scale: Scale, part: Part) {
+  places: List<F64> = match (track.spine, scale) {
+    (:line(_, _), :s | :t | :ll2) | (:ring(_, _), :st | :ll1) => [0.0]
+    (:line(_, _), :ll3) => [1.0]
+    (:line(_, _), :st | :ll1) => [0.0, 1.0]
+    else => []
+  }
+
+  shapes = shapes_of(part, scale)
+  dashed = lines_of(shapes, :dashed_tick)
+  expect dashed.size == places.size
+  for i, place in places { expect is_at(track, dashed[i].1, place) }
+
+  // Those are just the marks that have no numeral.
+  for place in track.marks().map(mark => tracks.fraction(mark)) {
+    expect places.has(place) == words_of(shapes).all(words => not is_at(track, words.at, place))
+  }
+}
+
+test "on each scale, the marks without a numeral are dashed, and nothing else is" {
+  (track, scale) = (each(line(100), ring(47.4, :below)), each(Scale.all))
+  expect_dashed_marks(track, scale, engraved_on(track, scale, Style { min_gap: 2.5 }))
+}
+
+test "the same marks are dashed on a track of any size" (sample: Sample) {
+  if sample.engraved() is some(part) { expect_dashed_marks(sample.track(), sample.scale, part) }
 }
 
 test "on a short scale, the numerals' ticks stand out though their values aren't the roundest" {

@@ -19,9 +19,15 @@ pub fn lines_of(shapes: [Shape], wanted: Pen) -> List<(Point, Point)> {
   })
 }
 
-// The foot and the tip of each tick. The starting mark is first.
+// The foot and the tip of each tick, be it solid or dashed. The starting mark is first.
+pub fn ticks_in(shapes: [Shape]) -> List<(Point, Point)> {
+  shapes.filter_map(shape => {
+    if shape is :line(:tick | :dashed_tick, foot, tip) { (foot, tip) } else { none }
+  })
+}
+
 pub fn ticks_of(part: Part, scale: Scale) -> List<(Point, Point)> {
-  lines_of(shapes_of(part, scale), :tick)
+  ticks_in(shapes_of(part, scale))
 }
 
 pub fn is_close(a: F64, b: F64) -> Bool { (a - b).abs() < 0.000001 }

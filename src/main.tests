@@ -240,6 +240,28 @@ test "the guide goes on to say what to do with a product over 10" with scenarios
   })
 }
 
+fn dashed_marks(arguments: Str) -> Int {
+  run_command(arguments).stdout
+    .lines()
+    .count(line => line.contains(`"tick"`) and line.contains("dasharray"))
+}
+
+test "only the marks without a numeral are dashed, and the listings don't show it" with scenarios {
+  with_tool(() => {
+    expect dashed_marks("straight") == 1
+    expect dashed_marks("circular -c g=9.81") == 0
+    expect dashed_marks("straight --slide T,ST,LL3,C --part slide") == 4
+    expect run_command("stretches T -l 100 -g 2.5").stdout == """
+      from        to          step        divisions
+      6.5         9           0.5         5
+      9           10          1           1
+      10          40          2           15
+      40          45          5           1
+
+      """
+  })
+}
+
 test "the usual rules fit on a sheet of A4" with scenarios {
   with_tool(() => {
     expect run_command("straight").stdout.contains(`width="290mm" height="199.1mm"`)

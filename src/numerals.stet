@@ -2,8 +2,9 @@
 import ./drawings { Font, Ink }
 import ./graduations { Tick }
 import ./labels { Labels }
-import ./scales { Curve, Scale, Value, full_length }
+import ./scales { Curve, Offset, Scale, Value, full_length }
 import ./stretches
+import ./tracks { Track }
 
 // Small numerals that are closer than this, in millimeters, look like clutter even if they fit.
 const least_spacing = 5.0
@@ -18,6 +19,14 @@ pub fn add_ends(scale: Scale, ticks: [Tick], edit labels: Labels) -> Bool {
   low = end_text(scale.curve, ticks, 0) else ""
   high = end_text(scale.curve, ticks, full_length) else ""
   labels.add_ends([(scale.place(0), low), (scale.place(full_length), high)], ink_of(scale))
+}
+
+// Says whether the mark at that place has a numeral. A ring's one mark has that of either end.
+pub fn is_mark_numbered(scale: Scale, ticks: [Tick], track: Track, place: Offset) -> Bool {
+  [0, full_length].any(offset => {
+    is_here = track.spine is :ring(_, _) or scale.place(offset) == place
+    is_here and end_text(scale.curve, ticks, offset) is not none
+  })
 }
 
 fn end_text(curve: Curve, ticks: [Tick], offset: Int) -> Text? {

@@ -31,14 +31,14 @@ fn element(shape: Shape) -> Html {
     :line(pen, start, end) => {
       path = "M{number(start.x)} {number(start.y)}L{number(end.x)} {number(end.y)}"
       """
-        <path class="{pen.name}" d="{path}" stroke="{pen.color}" stroke-width="{number(pen.width)}" stroke-dasharray="{pen.dashes}"/>
+        <path class="{pen.class}" d="{path}" stroke="{pen.color}" stroke-width="{number(pen.width)}" stroke-dasharray="{pen.dashes}"/>
 
         """
     }
     :circle(pen, center, radius) => {
       (x, y) = (number(center.x), number(center.y))
       """
-        <circle class="{pen.name}" cx="{x}" cy="{y}" r="{number(radius)}" fill="none" stroke="{pen.color}" stroke-width="{number(pen.width)}"/>
+        <circle class="{pen.class}" cx="{x}" cy="{y}" r="{number(radius)}" fill="none" stroke="{pen.color}" stroke-width="{number(pen.width)}"/>
 
         """
     }

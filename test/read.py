@@ -124,6 +124,26 @@ def check_numerals(scale):
     return len(numerals)
 
 
+def check_dashes(scale):
+    """A mark is dashed just if it has no numeral, and still has ink at its baseline and its tip."""
+    numerals = [mark.points[0] for mark in scale.numerals()]
+    bare = [end for end in (0, 1) if not any(scale.is_at(point, end) for point in numerals)]
+    for mark in scale.marks:
+        if mark.element.get("class") != "tick":
+            continue
+        foot, tip = mark.points
+        dashes = mark.element.get("stroke-dasharray")
+        assert bool(dashes) == any(scale.is_at(tip, end) for end in bare), scale.name
+        assert (mark.element.get("stroke"), mark.element.get("stroke-width")) == ("#000", "0.15")
+        if dashes:
+            dash, space = map(float, dashes.split())
+            length = abs(tip - foot)
+            assert space >= 0.2 and length >= 3 * dash + 2 * space, scale.name
+            # The baseline is 3.3 mm from the tip, and a cut along it may stray a little.
+            for from_tip in (0, 3, 3.15, 3.3 - ROUNDING):
+                assert (length - from_tip) % (dash + space) < dash, (scale.name, from_tip)
+
+
 def check_constants(scale, values):
     names = [mark for mark in scale.marks if is_blue(mark)]
     pointers = [mark.points for mark in scale.marks if mark.element.get("class") == "pointer"]
@@ -158,6 +178,7 @@ def check_sheet(*arguments, constants=None):
     for part, group in {(mark.part, mark.group) for mark in marks if mark.group}:
         scale = PrintedScale(marks, part, group.removeprefix("scale "))
         counts.append(check_numerals(scale))
+        check_dashes(scale)
         if constants and scale.name in ("C", "D", "CI", "DI", "A", "B"):
             check_constants(scale, constants)
     return counts
