@@ -31,9 +31,8 @@ The scales are C and D, their reciprocals CI and DI, the squares A and B, the cu
 L, the angles S, T and ST, in degrees, and the powers LL1, LL2 and LL3. Without `-o`, the SVG is
 printed. `sliderule straight --help` lists the options.
 
-Print at 100%, not "fit to page". The instructions end in a 50 mm bar to check that by, so if you
-choose parts, add `--part guide` to get it. You'll need scissors, and glue for a straight rule or a
-paper fastener for a circular one.
+Print at 100%, not "fit to page". Every sheet has one 50 mm bar to check that by. You'll need
+scissors, and glue for a straight rule or a paper fastener for a circular one.
 
 Numerals are shortened. A small `.5` between 2 and 3 is 2.5, and `2k` is 2000. K gives only 1, 10,
 100 and 1000 in full, so its `3` after 100 is 300. Red scales run backward.
@@ -96,7 +95,8 @@ These are only tested:
   compared with those fonts only for the characters of numerals, scales' names and the known
   constants.
 - That each scale has a row of its own, that the parts fit together and lie apart on the sheet, and
-  the 50 mm bar. This is geometry: no test prints or cuts anything.
+  that every choice of parts has one true 50 mm bar. This is geometry: no test prints or cuts
+  anything.
 - That a student who follows the printed way to multiply gets the product of any two numbers from 1
   to 10.
 - The SVG. Two scripts check the built program's against formulas of their own: test/measure.py the

@@ -5,6 +5,7 @@ import ./scales { Scale }
 
 const line_height = 3.2
 const check_length = 50.0
+const guide_name = "guide"
 
 const how_to_multiply =
   "To multiply, set 1 on C at one number on D, and read D at the other number on C."
@@ -20,9 +21,20 @@ pub fn assembly(
 ) -> Part {
   width = max(wanted_width, check_length)
   usage = if fixed.has(:d) and moving.has(:c) { "{how_to_multiply} {over_ten}" } else { "" }
-  lines = wrap("{steps} {usage} Print at 100%, so that this bar is {check_length} mm long:", width)
+  text = "{steps} {usage} Print at 100%, so that this bar is {check_length} mm long:"
+  above_bar(guide_name, text, width)
+}
+
+// Gives a sheet's parts a bar, unless the guide is among them. Parts that are printed apart give
+// wrong answers if one was scaled.
+pub fn add_bar(edit parts: List<Part>) {
+  if parts.any(part => part.name == guide_name) { return }
+  parts.push(above_bar("bar", "Print at 100%: this bar is {check_length} mm long.", check_length))
+}
+
+fn above_bar(name: Str, text: Str, width: F64) -> Part {
   var shapes = List<Shape>(), y = 0.0
-  for line in lines {
+  for line in wrap(text, width) {
     y += line_height
     shapes.push(from_left(line, :prose, Point { x: 0.0, y: y - 1.0 }))
   }
@@ -32,7 +44,7 @@ pub fn assembly(
     shapes.push(:line(:spine, Point { x, y: y + 0.5 }, Point { x, y: y + 2.5 }))
   }
 
-  Part { name: "guide", width, height: y + 2.5, shapes }
+  Part { name, width, height: y + 2.5, shapes }
 }
 
 fn wrap(text: Str, width: F64) -> List<Text> {

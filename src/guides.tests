@@ -5,25 +5,36 @@ import ./straight
 
 type Width = Int where 1 <= it <= 400
 
-test "the bar is as long as the text above it says, from one end stroke to the other" (
-  width: Width,
-) {
-  guide = assembly("Cut along the gray lines.", "Mind the tens.", [:d], [:c], F64(width))
-  text = words_of(guide.shapes)
-  expect text.map(words => words.text).join(" ").ends_with("so that this bar is 50 mm long:")
+fn expect_true_bar(part: Part, ending: Str) {
+  text = words_of(part.shapes)
+  expect text.map(words => words.text).join(" ").ends_with(ending)
 
-  [(left, right), first, last] = lines_of(guide.shapes, :spine) else panic("a bar is three lines")
-  expect left.x == 0.0 and right.x == 50.0 and left.y == right.y and guide.width >= 50.0
+  [(left, right), first, last] = lines_of(part.shapes, :spine) else panic("a bar is three lines")
+  expect left.x == 0.0 and right.x == 50.0 and left.y == right.y and part.width >= 50.0
   for ((top, bottom), x) in [(first, 0.0), (last, 50.0)] {
-    expect top.x == x and bottom.x == x and top.y < left.y < bottom.y <= guide.height
+    expect top.x == x and bottom.x == x and top.y < left.y < bottom.y <= part.height
   }
 
   for i, words in text {
-    expect corners(words).all(point => point.x <= guide.width and 0.0 <= point.y < first.0.y)
+    expect corners(words).all(point => point.x <= part.width and 0.0 <= point.y < first.0.y)
     if i > 0 {
       expect corners(words).all(point => point.y > text[i - 1].at.y)
     }
   }
+}
+
+test "the bar is as long as the text above it says, from one end stroke to the other" (
+  width: Width,
+) {
+  guide = assembly("Cut along the gray lines.", "Mind the tens.", [:d], [:c], F64(width))
+  expect_true_bar(guide, "so that this bar is 50 mm long:")
+}
+
+test "the bar of a sheet without the guide is true too, and its words are within its width" {
+  var parts = List<Part>()
+  add_bar(edit parts)
+  [bar] = parts else panic("one part is added")
+  expect_true_bar(bar, "Print at 100%: this bar is 50 mm long.")
 }
 
 // What a student gets who does all that the guide says, and no more. It's none if she's left with

@@ -6,6 +6,7 @@ import ./circular
 import ./constants { ConstantList, Known }
 import ./drawings { Part }
 import ./engraving { Style }
+import ./guides
 import ./listings
 import ./refusals { Refusal }
 import ./scales { Scale, ScaleList }
@@ -98,7 +99,8 @@ data Output { text: Text, warnings: List<Text> = [] }
 fn picture_of(all_parts: [Part], names: [Text]) -> Output {
   known = all_parts.map(part => part.name)
   if names.any(name => not known.has(name)) { fail Refusal.unknown_part(known) }
-  parts = all_parts.filter(part => names.is_empty() or names.has(part.name))
+  var parts = all_parts.filter(part => names.is_empty() or names.has(part.name))
+  guides.add_bar(edit parts)
   Output {
     text: svg.of_sheet(sheets.arrange(parts)),
     warnings: parts.flat_map(part => part.omissions),

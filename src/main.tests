@@ -272,12 +272,35 @@ test "the usual rules fit on a sheet of A4" with scenarios {
 test "parts can be drawn by themselves, for a rule that's too large for one sheet" with scenarios {
   with_tool(() => {
     expect run_command("circular -d 190 --part base").stdout
-      .contains(`width="200mm" height="200mm"`)
+      .contains(`width="200mm" height="211.7mm"`)
     printed = run_command("straight -p slide -p cursor").stdout
-    expect printed.count("<g id=") == 2
+    expect printed.count("<g id=") == 3
+      and printed.contains(`id="bar"`)
       and printed.contains(`id="slide"`)
       and printed.contains(`id="cursor"`)
     expect refusal_of("circular --part slide")
       == "sliderule: --part has to be one of base, dial, cursor, guide\n"
+  })
+}
+
+test "a sheet has the guide's bar, or else one of its own" with scenarios {
+  with_tool(() => {
+    for (arguments, size) in [
+      ("straight --slide T,ST,LL3,C --part slide", "290 80.3"),
+      ("circular -d 190 --part cursor", "60 128.7"),
+      // There's room beside the cursor, so this sheet doesn't grow.
+      ("straight -p slide -p cursor", "290 84.6"),
+    ] {
+      expect run_command("{arguments} -o part.svg") == CommandResult {}
+      sheet = read_file("part.svg") else panic("it was saved")
+      expect sheet.count(">Print at 100%: this bar is 50 mm long.<") == 1
+      expect sheet.contains("viewBox=\"0 0 {size}\"")
+    }
+
+    for arguments in ["straight", "circular", "straight -p slide -p guide"] {
+      expect prose_of(arguments).count("Print at 100%") == 1
+    }
+
+    expect refusal_of("straight -p bar").contains("--part has to be")
   })
 }

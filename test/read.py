@@ -165,7 +165,9 @@ def check_layout(document, marks):
     for a, b in itertools.combinations(boxes, 2):
         assert a[1] < b[0] or b[1] < a[0] or a[3] < b[2] or b[3] < a[2], (a, b)
 
-    bar, first, last = (mark.points for mark in marks if mark.part == "guide" and not mark.element.text)
+    by_bar = [mark for mark in marks if mark.part in ("guide", "bar")]
+    assert " ".join(mark.element.text or "" for mark in by_bar).count("this bar is 50 mm long") == 1
+    bar, first, last = (mark.points for mark in by_bar if not mark.element.text)
     assert abs(bar[1] - bar[0] - 50) < ROUNDING and abs(last[0] - first[0] - 50) < ROUNDING
 
 
@@ -206,6 +208,15 @@ for rule in (
 ):
     counts = check_sheet(*rule, "-c", "pi,e,root2,radian,g=9.81", constants=KNOWN)
     assert len(counts) == 28 and min(counts) >= 10
+
+# Every choice of parts has one bar, on a rule that's narrower than the bar too.
+for rules, parts in (
+    (["straight", "straight -l 10 -g 0.2"], ["body", "slide", "cursor", "straps", "guide"]),
+    (["circular", "circular -d 47 --base D --dial C"], ["base", "dial", "cursor", "guide"]),
+):
+    for rule, count in itertools.product(rules, range(len(parts))):
+        for chosen in itertools.combinations(parts, count + 1):
+            check_sheet(*rule.split(), *(f"--part={part}" for part in chosen))
 
 # Numerals go wrong where some are left out, and then only at a few sizes. So this tries many.
 chance = random.Random(1)
