@@ -1,7 +1,12 @@
 # Notes
 
 ## Open questions
-None.
+- **Does landing on 1 count as passing it?** On a wheel, 2 × 5 ends exactly on 1 on D. The guide gives
+  10 only to a student who counts that as passing 1, as the test's student does. "Reach or pass" would
+  leave no doubt.
+- **Should a ring's name that has moved keep further from the mark's numeral?** Here it goes as near as
+  any two labels may, so with `circular -c g=9.81` the top of D reads "1 D", which could be taken for
+  10 at a glance.
 
 ## Rules that must always hold
 1. Every tick stands for an exact decimal, and none is drawn twice where two stretches meet.
@@ -39,7 +44,8 @@ None.
   if that end has one.
 - Constants go on C, D, CI, DI, A and B. One that's off the scale is moved onto it by tens, or on A
   and B by hundreds. Its pointer isn't a tick, and needn't keep the gap. If its name has no room
-  within 2.5 mm, it's left off that scale, with a warning.
+  within 2.5 mm, it's left off that scale, with a warning. If a rule has two of one scale, each that
+  lacks the constant gets a warning, which doesn't say which it is.
 - Constants' names are compared as they're printed, so `radian` is R, case counts, and a run of spaces
   is one space. Values are compared as numbers, so 9.81 and 98.1 are two. Like any other bad
   `--constants`, a name with two values is refused by the listings too.
