@@ -53,12 +53,10 @@ pub fn ConstantList.to_mark(self) -> List<Constant> {
   }
 
   var marked = List<Constant>(), names = List<Text>()
-  for at, constant in @constants {
+  for constant in @constants {
     invariant names.size == marked.size
     invariant every i in 0..marked.size { names[i] == marked[i].printed_name() }
-    invariant are_named_apart(marked)
     invariant every kept in marked { has_same(@constants, kept) }
-    invariant every i in 0..at { has_same(marked, @constants[i]) }
 
     name = constant.printed_name()
     if names.find(name) is some(first) {

@@ -56,6 +56,7 @@ pub fn Lane.room_near_ends(self, width: Int, length: Int) -> Span? {
 
   var first = 0, last = length - width
   while @obstacle(first, width) is some(other) {
+    // No free room is skipped on the way up.
     invariant first >= 0 and every start in 0..first { not is_clear(@taken, start, width) }
 
     first = other.end
@@ -63,6 +64,8 @@ pub fn Lane.room_near_ends(self, width: Int, length: Int) -> Span? {
 
   while @obstacle(last, width) is some(other) {
     invariant last <= length - width
+
+    // Nor is any on the way down.
     invariant every start in last + 1..=length - width { not is_clear(@taken, start, width) }
 
     last = other.start - width
