@@ -1,12 +1,11 @@
 # Notes
 
 ## Open questions
-- **Does landing on 1 count as passing it?** On a wheel, 2 × 5 ends exactly on 1 on D. The guide gives
-  10 only to a student who counts that as passing 1, as the test's student does. "Reach or pass" would
-  leave no doubt.
-- **Should a ring's name that has moved keep further from the mark's numeral?** Here it goes as near as
-  any two labels may, so with `circular -c g=9.81` the top of D reads "1 D", which could be taken for
-  10 at a glance.
+- **How small may the usual wheel be?** The class set in the ticket on paper is `circular -d 100`, but
+  six scales have needed 104.4 mm, to keep the rings 8 mm from the center, and that ticket changes
+  nothing without `--paper`. To meet both, rings may come within 5.8 mm with `--paper` only. Their
+  numerals then clear a fastener's head of 14 mm across, in place of 18 mm. One limit for both would
+  be simpler: which?
 
 ## Rules that must always hold
 1. Every tick stands for an exact decimal, and none is drawn twice where two stretches meet.
@@ -19,7 +18,12 @@
 7. Every ring carries its name, and its name hides no constant when there's another spot for the name.
 8. No scale shows one constant twice, and a warning of no room is only ever about a constant that's
    missing from that scale.
-9. Every sheet has exactly one 50 mm bar, at its true length.
+9. Every sheet or page has exactly one 50 mm bar, at its true length.
+10. Printed as listed, the pages give exactly the copies asked for of each chosen part and piece.
+11. Parts and pieces lie within a page's room and clear of each other, and no ink is within 5 mm of the
+    paper's edge.
+12. Joined at their marks, a part's pieces make the unsplit part at its true size, with nothing lost
+    or moved.
 
 ## Other rules
 - A stretch begins and ends at round numbers, or at the last tick before an end that isn't one. Of
@@ -37,7 +41,7 @@
   wide. Sizes have at most three decimal places.
 - A rule is refused if a scale's round numbers can't be joined by stretches at that gap (which takes
   a gap of over 2.6% of the scale), if a scale has no room for the numerals at its ends, or
-  if its rings would come within 8 mm of the center.
+  if its rings would come within 8 mm of the center, or 5.8 mm with `--paper`.
 - Tick heights and text sizes are the same on a rule of any size. Where numerals would crowd, the
   less round ones are left out. If K has no room for 10 or 100, that decade's digits go too.
 - A ring starts at the top and runs clockwise. Its two ends share one mark, with the lower numeral
@@ -56,5 +60,25 @@
 - On a ring, a label also has no room if it's so long that its ends would reach the tallest ticks or
   the next scale. On the usual wheel's dial, that allows a name of about eight letters.
 - The back of a straight rule lists its scales, if the rule is long enough for that.
-- A sheet without the guide gets the bar with the words "Print at 100%: this bar is 50 mm long." They
-  go beside the last part if there's room, and otherwise below it. A disc takes up its whole square.
+- Without `--paper`, a sheet without the guide gets the bar with the words "Print at 100%: this bar is
+  50 mm long." They go beside the last part if there's room, and otherwise below it. A disc takes up
+  its whole square, there and on a page.
+- A page's room is the paper less 8 mm at the top and sides and 14 mm at the foot. A part may fill it
+  exactly, and cutting guides, join marks and pieces' labels may stick out. The foot has the bar, the
+  same words and "Page 1 of 2", which counts files. The guide has no bar, is narrowed to the room if
+  need be, and is never split.
+- On pages, parts go in their usual order, copy after copy, in rows from the top left, 6 mm apart, and
+  are never turned. Each goes beside the last if it fits there both ways, else on a new row, else on a
+  new page. Pages that hold the same are one file, numbered by first use.
+- Pages are all portrait or all landscape: whichever gives fewer parts and pieces, then fewer sheets,
+  and then portrait.
+- A part that's larger than the room is split into a grid of the fewest pieces that fit, equal to
+  within a micrometer, and numbered in reading order. A blank piece of a large disc is printed too.
+  Join marks are green, and start 1 mm outside a piece, beyond the feet of any ticks. Its label is
+  centered below it.
+- If a chosen part is split, the guide begins with how to join pieces. The warning's length or diameter
+  goes by the parts' sizes alone, either way up, so a rule that small may still be refused.
+- A paper's name may be in either case. Only a final `.svg`, in lower case, is dropped from `-o`, so
+  `-o rule.v2` writes rule.v2-1.svg. With `--paper`, an `-o` that ends in a slash, or whose last name
+  is `.` or `..`, is refused.
+- If a page can't be saved, those before it stay. Files from an earlier run with more pages stay too.
