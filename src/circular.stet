@@ -19,7 +19,8 @@ const steps = """
   Lay the dial on the base and the cursor on the dial, and join them with a paper fastener.
   """
 
-const over_ten = "If you pass 1 on D on the way, going clockwise, multiply the reading by 10."
+const over_ten =
+  "If you reach or pass 1 on D on the way, going clockwise, multiply the reading by 10."
 
 // Each list of scales goes from the outside in, so the base's last scale faces the dial's first.
 pub data Rule { diameter: Extent, style: Style, base: List<Scale>, dial: List<Scale> }

@@ -48,8 +48,9 @@ fn product_by(guide: Part, is_round: Bool, first: F64, second: F64) -> F64? {
   place = (first.log10() + second.log10()).round_to(12)
   tens = if text.contains("multiply the reading by 10") { 10.0 } else { 1.0 }
   if is_round {
-    has_passed = place >= 1.0 and text.contains("If you pass 1 on D on the way, going clockwise")
-    return 10.0.pow(place.floor_mod(1.0)) * (if has_passed { tens } else { 1.0 })
+    has_reached =
+      place >= 1.0 and text.contains("If you reach or pass 1 on D on the way, going clockwise")
+    return 10.0.pow(place.floor_mod(1.0)) * (if has_reached { tens } else { 1.0 })
   }
 
   if place <= 1.0 { return 10.0.pow(place) }

@@ -233,7 +233,7 @@ test "the guide goes on to say what to do with a product over 10" with scenarios
       "at the other number on C. If that is past the end of D, start with 10 on C instead of 1, and multiply the reading by 10. Print"
     )
     expect prose_of("circular").contains(
-      "at the other number on C. If you pass 1 on D on the way, going clockwise, multiply the reading by 10. Print"
+      "at the other number on C. If you reach or pass 1 on D on the way, going clockwise, multiply the reading by 10. Print"
     )
     expect not prose_of("straight --slide B").contains("the reading")
     expect not prose_of("circular --dial B").contains("the reading")
