@@ -7,6 +7,7 @@ pub type Refusal =
   | too_many_rings(least_diameter: F64)
   | unknown_part(known: List<Text>)
   | two_values(name: Text)
+  | too_many_pages(max_files: Int)
 
 pub fn Refusal.message(self) -> Text {
   match self {
@@ -18,5 +19,6 @@ pub fn Refusal.message(self) -> Text {
       "that many scales need a --diameter of at least {least_diameter} mm"
     :unknown_part(known) => "--part has to be one of {known.join(", ")}"
     :two_values(name) => "--constants gives {name} two values. Leave one out, or rename it"
+    :too_many_pages(max_files) => "too many pages: that would take over {max_files} files. Make the rule smaller, or --paper larger"
   }
 }
