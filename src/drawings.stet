@@ -1,6 +1,10 @@
 // What there is to print, in millimeters. The y axis points down the page.
 
+// How far a cutting guide runs past its part. Nothing that a part draws goes further.
+pub const overrun = 2.0
+
 pub data Point { x: F64, y: F64 }
+pub data Frame { left: F64, top: F64, right: F64, bottom: F64 }
 
 // `class` is what the SVG calls the line. A dashed tick's dashes are spaced so that a starting or
 // end mark has ink at the spine and at its tip, whether or not its foot runs past an edge.
@@ -11,6 +15,7 @@ pub table Pen | class: Str | color: Str | width: F64 | dashes: Str? {
   cut         | "cut"      | "#777"     | 0.1        | none
   pointer     | "pointer"  | "#1545b0"  | 0.15       | none
   fold        | "fold"     | "#777"     | 0.15       | "2 1.5"
+  join        | "join"     | "#0a7a30"  | 0.2        | none
 }
 
 pub table Ink | color: Str {
@@ -63,6 +68,39 @@ pub type Shape =
   | circle(Pen, center: Point, radius: F64)
   | words(Words)
   | group(name: Text, List<Shape>)
+  // What the shapes draw inside the frame, moved so that their point `origin` is at 0, 0.
+  | cropped(Frame, origin: Point, List<Shape>)
+
+// Leaves out shapes that can't have any ink inside the frame.
+pub fn Frame.shapes_near(self, shapes: [Shape]) -> List<Shape> {
+  var near = List<Shape>()
+  for shape in shapes {
+    is_near = match shape {
+      :line(pen, start, end) => @is_near(start, end, pen.width)
+      :circle(pen, center, radius) => @is_near(center, center, radius + pen.width)
+      :words(words) =>
+        @is_near(words.at, words.at, words.font.width_of(words.text) + words.font.size)
+      :cropped(_, _, _) => true
+      :group(name, inner) => {
+        kept = @shapes_near(inner)
+        if not kept.is_empty() { near.push(:group(name, kept)) }
+        continue
+      }
+    }
+
+    if is_near { near.push(shape) }
+  }
+
+  near
+}
+
+// Says whether the box with those opposite corners comes within `reach` of the frame.
+fn Frame.is_near(self, a: Point, b: Point, reach: F64) -> Bool {
+  min(a.x, b.x) - reach <= @right
+    and max(a.x, b.x) + reach >= @left
+    and min(a.y, b.y) - reach <= @bottom
+    and max(a.y, b.y) + reach >= @top
+}
 
 // One piece of card. Its shapes are measured from its own top left corner. `omissions` tells
 // the user what there was no room for.
@@ -76,7 +114,6 @@ pub data Part {
 
 // A rectangle to cut out. Its sides run on past the corners, so that a ruler can be laid on them.
 pub fn outline(width: F64, height: F64) -> List<Shape> {
-  overrun = 2.0
   across = [0.0, height].map(
     y => Shape.line(:cut, Point { x: -overrun, y }, Point { x: width + overrun, y })
   )

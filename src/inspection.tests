@@ -90,7 +90,7 @@ fn is_beyond_a_side(box: [Point], others: [Point]) -> Bool {
   false
 }
 
-// The ends of the lines, the extremes of the circles and the corners of the text.
+// The ends of the lines, the extremes of the circles, and the corners of the text and of frames.
 pub fn points_of(shapes: [Shape]) -> List<Point> {
   shapes.flat_map(shape => match shape {
     :line(_, start, end) => [start, end]
@@ -102,6 +102,10 @@ pub fn points_of(shapes: [Shape]) -> List<Point> {
     ].map(((x, y)) => Point { x: center.x + x, y: center.y + y })
     :words(words) => corners(words)
     :group(_, inner) => points_of(inner)
+    :cropped(frame, origin, _) => [
+      Point { x: frame.left - origin.x, y: frame.top - origin.y },
+      Point { x: frame.right - origin.x, y: frame.bottom - origin.y },
+    ]
   })
 }
 

@@ -5,12 +5,15 @@ import ./sheets { Sheet }
 
 pub fn of_sheet(sheet: Sheet) -> Text {
   (width, height) = (number(sheet.width), number(sheet.height))
-  var parts = List<Html>()
-  for placed in sheet.parts {
+  var parts = List<Html>(), counts = Map<Text, Int>()
+  for index, placed in sheet.parts {
+    edit count = counts.get_or_insert(placed.part.name, 0)
+    count += 1
+    id = id_of(placed.part.name, count)
     (x, y) = (number(placed.corner.x), number(placed.corner.y))
     parts.push("""
-      <g id="{placed.part.name}" transform="translate({x} {y})">
-      {elements(placed.part.shapes)}</g>
+      <g id="{id}" transform="translate({x} {y})">
+      {elements(placed.part.shapes, index)}</g>
 
       """)
   }
@@ -24,9 +27,17 @@ pub fn of_sheet(sheet: Sheet) -> Text {
   document.xml()
 }
 
-fn elements(shapes: [Shape]) -> List<Html> { shapes.map(shape => element(shape)) }
+// An id can't be used twice in a file, or have a space or a slash.
+fn id_of(name: Str, nth_copy: Int) -> Text {
+  word = name.replace(" ", "-").replace("/", "-of-")
+  if nth_copy == 1 { word } else { "{word}-copy-{nth_copy}" }
+}
 
-fn element(shape: Shape) -> Html {
+fn elements(shapes: [Shape], part_index: Int) -> List<Html> {
+  shapes.map(shape => element(shape, part_index))
+}
+
+fn element(shape: Shape, part_index: Int) -> Html {
   match shape {
     :line(pen, start, end) => {
       path = "M{number(start.x)} {number(start.y)}L{number(end.x)} {number(end.y)}"
@@ -56,7 +67,18 @@ fn element(shape: Shape) -> Html {
 
         """
     }
-    :group(name, shapes) => "<g class=\"{name}\">\n{elements(shapes)}</g>\n"
+    :group(name, shapes) => "<g class=\"{name}\">\n{elements(shapes, part_index)}</g>\n"
+    :cropped(frame, origin, shapes) => {
+      // A part has at most one frame, so its place on the sheet gives that an id.
+      (x, y) = (number(frame.left - origin.x), number(frame.top - origin.y))
+      (width, height) = (number(frame.right - frame.left), number(frame.bottom - frame.top))
+      """
+        <clipPath id="frame{part_index}"><rect x="{x}" y="{y}" width="{width}" height="{height}"/></clipPath>
+        <g clip-path="url(#frame{part_index})"><g transform="translate({number(-origin.x)} {number(-origin.y)})">
+        {elements(shapes, part_index)}</g></g>
+
+        """
+    }
   }
 }
 

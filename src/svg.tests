@@ -1,4 +1,4 @@
-import ./drawings { Part, Point, Words }
+import ./drawings { Frame, Part, Point, Words }
 import ./sheets { Placed }
 
 fn sheet_with(shapes: List<Shape>) -> Sheet {
@@ -19,7 +19,7 @@ test "a part is moved to its corner, on a sheet that's measured in millimeters" 
     """
 }
 
-fn source_of(shape: Shape) -> Text { element(shape).xml().trim_end() }
+fn source_of(shape: Shape) -> Text { element(shape, 0).xml().trim_end() }
 
 test "cuts are solid, and folds are dashed" {
   (start, end) = (Point { x: 1.0, y: 2.0 }, Point { x: 3.0, y: 4.5 })
@@ -37,4 +37,22 @@ test "text turns clockwise about its own place" {
     == `<text x="7" y="9" transform="rotate(90 7 9)" font-size="2.7" fill="#c0201a">2</text>`
   expect source_of(:words(Words { ..words, font: :title, ink: :black, is_centered: false }))
     == `<text x="7" y="9" text-anchor="start" font-size="2.7" font-weight="bold" fill="#000">2</text>`
+}
+
+test "cropped shapes are moved to their origin, and clipped to their frame" {
+  frame = Frame { left: 135.0, top: -2.0, right: 282.0, bottom: 12.0 }
+  expect source_of(:cropped(frame, Point { x: 135.0, y: 0.0 }, [:group("scale C", [])])) == """
+    <clipPath id="frame0"><rect x="0" y="-2" width="147" height="14"/></clipPath>
+    <g clip-path="url(#frame0)"><g transform="translate(-135 0)">
+    <g class="scale C">
+    </g>
+    </g></g>
+    """
+}
+
+test "each copy of a piece has an id of its own" {
+  part = Part { name: "cursor 1/2", width: 20.0, height: 30.0, shapes: [] }
+  placed = Placed { part, corner: Point { x: 8.0, y: 8.0 } }
+  source = of_sheet(Sheet { width: 100.0, height: 100.0, parts: [placed, placed] })
+  expect source.count(each(`id="cursor-1-of-2"`, `id="cursor-1-of-2-copy-2"`)) == 1
 }
