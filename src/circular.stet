@@ -2,7 +2,7 @@
 // fastener.
 import ./drawings { Part, Point, Shape }
 import ./engraving { Style }
-import ./guides
+import ./guides { Guide }
 import ./refusals { Refusal }
 import ./scales { Scale }
 import ./sizes { Extent }
@@ -29,8 +29,11 @@ pub fn Rule.parts(self) -> List<Part> {
   least_diameter = (2.0 * (rim + F64(@base.size + @dial.size) * breadth + hub)).round_to(3)
   if F64(@diameter) < least_diameter { fail Refusal.too_many_rings(least_diameter) }
 
-  guide = guides.assembly(steps, over_ten, @base, @dial, F64(@diameter))
-  [@base_part(), @dial_part(), @cursor_part(), guide]
+  [@base_part(), @dial_part(), @cursor_part(), @guide().with_bar()]
+}
+
+pub fn Rule.guide(self) -> Guide {
+  guides.assembly(steps, over_ten, @base, @dial, F64(@diameter))
 }
 
 fn Rule.base_radius(self) -> F64 { F64(@diameter) / 2.0 }

@@ -5,12 +5,19 @@ import ./scales { Scale }
 
 const line_height = 3.2
 const check_length = 50.0
-const guide_name = "guide"
+pub const guide_name = "guide"
 
 const how_to_multiply =
   "To multiply, set 1 on C at one number on D, and read D at the other number on C."
 
-// The steps, set to about the given width, above a bar that shows whether the print was scaled.
+const how_to_join = """
+  First join the pieces: cut one through its join marks, and glue it on its neighbor with the marks
+  together.
+  """
+
+// A guide's words, before they're set in lines.
+pub type Guide { text: Text, width: F64 }
+
 // `over_ten` says how this kind of rule gives a product that's over 10.
 pub fn assembly(
   steps: Str,
@@ -18,27 +25,59 @@ pub fn assembly(
   fixed: [Scale],
   moving: [Scale],
   wanted_width: F64,
-) -> Part {
-  width = max(wanted_width, check_length)
+) -> Guide {
   usage = if fixed.has(:d) and moving.has(:c) { "{how_to_multiply} {over_ten}" } else { "" }
-  text = "{steps} {usage} Print at 100%, so that this bar is {check_length} mm long:"
-  above_bar(guide_name, text, width)
+  Guide { text: "{steps} {usage}", width: max(wanted_width, check_length) }
+}
+
+// The guide above a bar that shows whether the print was scaled.
+pub fn Guide.with_bar(self) -> Part {
+  above_bar(
+    guide_name,
+    "{@text} Print at 100%, so that this bar is {check_length} mm long:",
+    @width,
+  )
+}
+
+// The guide for a page, which has the bar at its foot.
+pub fn Guide.for_page(self, room_width: F64, has_pieces: Bool) -> Part {
+  paragraph(
+    guide_name,
+    if has_pieces { "{how_to_join} {@text}" } else { @text },
+    min(@width, room_width),
+  )
 }
 
 // Gives a sheet's parts a bar, unless the guide is among them. Parts that are printed apart give
 // wrong answers if one was scaled.
 pub fn add_bar(edit parts: List<Part>) {
   if parts.any(part => part.name == guide_name) { return }
-  parts.push(above_bar("bar", "Print at 100%: this bar is {check_length} mm long.", check_length))
+  parts.push(lone_bar())
 }
 
-fn above_bar(name: Str, text: Str, width: F64) -> Part {
+pub fn lone_bar() -> Part {
+  above_bar("bar", "Print at 100%: this bar is {check_length} mm long.", check_length)
+}
+
+pub fn page_number(number: Int, total: Int) -> Part {
+  text = "Page {number} of {total}"
+  paragraph("page number", text, Font.prose.width_of(text))
+}
+
+fn paragraph(name: Str, text: Str, width: F64) -> Part {
   var shapes = List<Shape>(), y = 0.0
   for line in wrap(text, width) {
     y += line_height
     shapes.push(from_left(line, :prose, Point { x: 0.0, y: y - 1.0 }))
   }
 
+  Part { name, width, height: y, shapes }
+}
+
+fn above_bar(name: Str, text: Str, width: F64) -> Part {
+  words = paragraph(name, text, width)
+  y = words.height
+  var shapes = words.shapes
   shapes.push(:line(:spine, Point { x: 0.0, y: y + 1.5 }, Point { x: check_length, y: y + 1.5 }))
   for x in [0.0, check_length] {
     shapes.push(:line(:spine, Point { x, y: y + 0.5 }, Point { x, y: y + 2.5 }))

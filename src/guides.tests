@@ -2,6 +2,7 @@ import ./circular
 import ./engraving { Style }
 import ./inspection { corners, is_close, lines_of, words_of }
 import ./straight
+import ./sizes
 
 type Width = Int where 1 <= it <= 400
 
@@ -27,7 +28,7 @@ test "the bar is as long as the text above it says, from one end stroke to the o
   width: Width,
 ) {
   guide = assembly("Cut along the gray lines.", "Mind the tens.", [:d], [:c], F64(width))
-  expect_true_bar(guide, "so that this bar is 50 mm long:")
+  expect_true_bar(guide.with_bar(), "so that this bar is 50 mm long:")
 }
 
 test "the bar of a sheet without the guide is true too, and its words are within its width" {
@@ -35,6 +36,33 @@ test "the bar of a sheet without the guide is true too, and its words are within
   add_bar(edit parts)
   [bar] = parts else panic("one part is added")
   expect_true_bar(bar, "Print at 100%: this bar is 50 mm long.")
+}
+
+// The smallest paper has a room of 84 by 78 mm, and the straight rule has the longest guide.
+test "on a page, the guide has no bar, and fits even the smallest room" (
+  length: Width,
+  has_pieces: Bool,
+) {
+  rule = straight.Rule {
+    length: sizes.Mm(length),
+    style: Style { min_gap: 2 },
+    top: [],
+    slide: [:c],
+    bottom: [:d],
+  }
+
+  guide = rule.guide().for_page(84.0, has_pieces)
+  expect guide.width == F64((length + 30).clamp(50, 84)) and guide.height <= 78.0
+
+  lines = words_of(guide.shapes)
+  expect lines.size == guide.shapes.size
+  for point in lines.flat_map(words => corners(words)) {
+    expect point.x <= guide.width and 0.0 <= point.y <= guide.height
+  }
+
+  text = lines.map(words => words.text).join(" ")
+  expect text.starts_with(if has_pieces { "First join the pieces: " } else { "Cut along " })
+  expect text.ends_with("multiply the reading by 10.")
 }
 
 // What a student gets who does all that the guide says, and no more. It's none if she's left with

@@ -2,7 +2,7 @@
 // carry the fixed scales. The slide runs inside it, and shows in the window between the flaps.
 import ./drawings { Part, Point }
 import ./engraving { Style }
-import ./guides
+import ./guides { Guide }
 import ./scales { Scale }
 import ./sizes { Extent }
 import ./tracks { Side, Track, breadth }
@@ -39,8 +39,11 @@ pub data Rule {
 }
 
 pub fn Rule.parts(self) -> List<Part> {
-  guide = guides.assembly(steps, over_ten, @top + @bottom, @slide, @width())
-  [@body_part(), @slide_part(), @cursor_part(), @straps_part(), guide]
+  [@body_part(), @slide_part(), @cursor_part(), @straps_part(), @guide().with_bar()]
+}
+
+pub fn Rule.guide(self) -> Guide {
+  guides.assembly(steps, over_ten, @top + @bottom, @slide, @width())
 }
 
 fn Rule.width(self) -> F64 { F64(@length) + 2.0 * margin }
