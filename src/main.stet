@@ -1,13 +1,16 @@
 // The sliderule command: reads the command line, and prints or saves what was asked for.
 import cli
 import io
-import system
+import system { Setting }
 import ./circular
 import ./constants { ConstantList, Known }
 import ./drawings { Part }
 import ./engraving { Style }
-import ./guides
+import ./guides { Guide }
 import ./listings
+import ./pages { Copies }
+import ./papers { Paper }
+import ./printouts { Kit, Printout }
 import ./refusals { Refusal }
 import ./scales { Scale, ScaleList }
 import ./sheets
@@ -37,6 +40,8 @@ data Straight {
   slide: ScaleList = ScaleList { scales: [:b, :s, :ci, :c] },  // the sliding scales
   bottom: ScaleList = ScaleList { scales: [:d, :l] },  // the fixed scales below the slide
   part: List<Text>,  // draw only this part: body, slide, cursor, straps or guide
+  paper: Paper?,  // save pages for this paper: a4, a3, letter, legal, or as in 210x297
+  copies: Copies?,  // how many rules to put on the pages, from 1 (the default) to 200
 }
   where not slide.scales.is_empty(), "--slide needs a scale",
     not (top.scales.is_empty() and bottom.scales.is_empty()), "--top or --bottom needs a scale"
@@ -46,6 +51,8 @@ data Circular {
   base: ScaleList = ScaleList { scales: [:l, :a, :d] },  // the fixed scales, from the outside in
   dial: ScaleList = ScaleList { scales: [:c, :ci, :s] },  // the turning scales, from the outside in
   part: List<Text>,  // draw only this part: base, dial, cursor or guide
+  paper: Paper?,  // save pages for this paper: a4, a3, letter, legal, or as in 210x297
+  copies: Copies?,  // how many rules to put on the pages, from 1 (the default) to 200
 }
   where not base.scales.is_empty(), "--base needs a scale",
     not dial.scales.is_empty(), "--dial needs a scale"
@@ -66,14 +73,18 @@ Straight is cli.Cli {
   top as "--top SCALES",
   slide as "--slide SCALES",
   bottom as "--bottom SCALES",
-  part as "-p --part NAME"
+  part as "-p --part NAME",
+  paper as "--paper SIZE",
+  copies as "--copies N"
 }
 
 Circular is cli.Cli {
   diameter as "-d --diameter MM",
   base as "--base SCALES",
   dial as "--dial SCALES",
-  part as "-p --part NAME"
+  part as "-p --part NAME",
+  paper as "--paper SIZE",
+  copies as "--copies N"
 }
 
 Listing is cli.Cli { length as "-l --length MM" }
@@ -92,46 +103,92 @@ fn Circular.rule(self, style: Style) -> circular.Rule {
   circular.Rule { diameter: @diameter, style, base: @base.scales, dial: @dial.scales }
 }
 
+// What --paper asks for. `stem` is how the name of each file begins.
+data PrintJob { paper: Paper, copies: Copies, stem: Setting }
+
+fn print_job(paper: Paper?, copies: Copies?, out: cli.File?) -> PrintJob? {
+  if paper is none and copies is not none { fail Refusal.copies_without_paper }
+  chosen = try paper
+  file = out else fail Refusal.paper_without_file
+  stem = stem_of(file.setting()) else fail Refusal.paper_without_file
+  PrintJob { paper: chosen, copies: copies else 1, stem }
+}
+
+// Returns none if the path can only be a folder's.
+fn stem_of(path: Setting) -> Setting? {
+  if path.split('/').last() is some("" | "." | "..") { return none }
+  if path.ends_with(".svg") { path.with_extension("") } else { path }
+}
+
 // What to print or save, and what to tell the user about it.
-data Output { text: Text, warnings: List<Text> = [] }
+data Output { content: Content, warnings: List<Text> = [] }
+type Content = text(Text) | pages(Printout, stem: Setting)
 
 // Draws the parts that are named, or all of them if none is.
-fn picture_of(all_parts: [Part], names: [Text]) -> Output {
+fn picture_of(all_parts: [Part], guide: Guide, names: [Text], on_paper: PrintJob?) -> Output {
   known = all_parts.map(part => part.name)
   if names.any(name => not known.has(name)) { fail Refusal.unknown_part(known) }
   var parts = all_parts.filter(part => names.is_empty() or names.has(part.name))
-  guides.add_bar(edit parts)
-  Output {
-    text: svg.of_sheet(sheets.arrange(parts)),
-    warnings: parts.flat_map(part => part.omissions),
+  warnings = parts.flat_map(part => part.omissions)
+  job = on_paper else {
+    guides.add_bar(edit parts)
+    return Output { content: :text(svg.of_sheet(sheets.arrange(parts))), warnings }
   }
+
+  printout = Printout(Kit(parts, guide), job.paper, job.copies)
+  Output { content: :pages(printout, job.stem), warnings }
 }
 
 fn output_of(given: Options) -> Output {
   style = Style { min_gap: given.gap, constants: given.constants.to_mark() }
   match given.command {
-    :straight(options) => picture_of(options.rule(style).parts(), options.part)
-    :circular(options) => picture_of(options.rule(style).parts(), options.part)
-    :scales => Output { text: listings.of_scales() }
+    :straight(options) => {
+      job = print_job(options.paper, options.copies, given.out)
+      rule = options.rule(style)
+      picture_of(rule.parts(), rule.guide(), options.part, job)
+    }
+    :circular(options) => {
+      job = print_job(options.paper, options.copies, given.out)
+      rule = options.rule(style)
+      picture_of(rule.parts(), rule.guide(), options.part, job)
+    }
+    :scales => Output { content: :text(listings.of_scales()) }
     :stretches(scale, listing) => Output {
-      text: listings.of_stretches(scale, listing.length, style.min_gap),
+      content: :text(listings.of_stretches(scale, listing.length, style.min_gap)),
     }
     :ticks(scale, listing) => Output {
-      text: listings.of_ticks(scale, listing.length, style.min_gap),
+      content: :text(listings.of_ticks(scale, listing.length, style.min_gap)),
+    }
+  }
+}
+
+fn deliver(content: Content, out: Path?) {
+  match content {
+    :text(text) => io.save_or_print(out, add => add(text))
+    :pages(printout, stem) => {
+      for number in 1..=printout.file_count() {
+        io.save("{stem}-{number}.svg", svg.of_sheet(printout.sheet(number)))
+      }
+
+      io.with_stdout(add => add(printout.listing(number => "{stem}-{number}.svg")))
     }
   }
 }
 
 fn main() -> u8 {
+  // The limits can't name the files beside --out, so they allow any. This narrows that.
+  claim never uses files except [io.save, io.save_or_print]
+
+  // Nothing is saved for a command that's refused.
+  claim before io.save(_, _) { output_of returned _ }
+  claim before io.save_or_print(_, _) { output_of returned _ }
+
   options = cli.read<Options>("sliderule") catch e { return cli.report(e) }
   output = output_of(options) catch refusal {
     return io.report(2, "sliderule: {system.unquoted_line(refusal.message())}")
   }
 
   for warning in output.warnings { Log.line("sliderule: {system.unquoted_line(warning)}") }
-  io.save_or_print(options.out?.path(), add => add(output.text)) catch e {
-    return io.report(1, "sliderule: {e}")
-  }
-
+  deliver(output.content, options.out?.path()) catch e { return io.report(1, "sliderule: {e}") }
   0
 }

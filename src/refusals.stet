@@ -7,6 +7,8 @@ pub type Refusal =
   | too_many_rings(least_diameter: F64)
   | unknown_part(known: List<Text>)
   | two_values(name: Text)
+  | copies_without_paper
+  | paper_without_file
   | too_many_pages(max_files: Int)
 
 pub fn Refusal.message(self) -> Text {
@@ -19,6 +21,8 @@ pub fn Refusal.message(self) -> Text {
       "that many scales need a --diameter of at least {least_diameter} mm"
     :unknown_part(known) => "--part has to be one of {known.join(", ")}"
     :two_values(name) => "--constants gives {name} two values. Leave one out, or rename it"
+    :copies_without_paper => "--copies needs --paper"
+    :paper_without_file => "--paper needs -o or --out with a name for its files, as in -o rule.svg"
     :too_many_pages(max_files) => "too many pages: that would take over {max_files} files. Make the rule smaller, or --paper larger"
   }
 }
