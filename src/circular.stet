@@ -36,12 +36,19 @@ pub fn Rule.guide(self) -> Guide {
   guides.assembly(steps, over_ten, @base, @dial, F64(@diameter))
 }
 
+// The parts that are cut out, without their scales. These can be measured at any diameter.
+pub fn Rule.blanks(self) -> List<Part> { [@blank_base(), @blank_dial(), @cursor_part()] }
+
+fn Rule.blank_base(self) -> Part { disc("base", @base_radius()) }
+
+fn Rule.blank_dial(self) -> Part { disc("dial", @dial_radius()) }
+
 fn Rule.base_radius(self) -> F64 { F64(@diameter) / 2.0 }
 
 fn Rule.dial_radius(self) -> F64 { @base_radius() - rim - F64(@base.size) * breadth }
 
 fn Rule.base_part(self) -> Part {
-  var part = disc("base", @base_radius())
+  var part = @blank_base()
 
   // The dial's edge should lie on this circle all the way around.
   part.shapes.push(:circle(:spine, center_of(part), @dial_radius()))
@@ -55,7 +62,7 @@ fn Rule.base_part(self) -> Part {
 }
 
 fn Rule.dial_part(self) -> Part {
-  var part = disc("dial", @dial_radius())
+  var part = @blank_dial()
   for row, scale in @dial {
     radius = @dial_radius() - F64(row) * breadth
     track = Track { spine: :ring(center_of(part), radius), side: :below, is_on_edge: row == 0 }

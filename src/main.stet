@@ -4,14 +4,14 @@ import io
 import system { Setting }
 import ./circular
 import ./constants { ConstantList, Known }
-import ./drawings { Part }
 import ./engraving { Style }
-import ./guides { Guide }
+import ./guides
 import ./listings
 import ./pages { Copies }
 import ./papers { Paper }
 import ./printouts { Kit, Printout }
 import ./refusals { Refusal }
+import ./rules { Rule }
 import ./scales { Scale, ScaleList }
 import ./sheets
 import ./sizes { Extent, MinGap }
@@ -125,17 +125,16 @@ data Output { content: Content, warnings: List<Text> = [] }
 type Content = text(Text) | pages(Printout, stem: Setting)
 
 // Draws the parts that are named, or all of them if none is.
-fn picture_of(all_parts: [Part], guide: Guide, names: [Text], on_paper: PrintJob?) -> Output {
-  known = all_parts.map(part => part.name)
-  if names.any(name => not known.has(name)) { fail Refusal.unknown_part(known) }
-  var parts = all_parts.filter(part => names.is_empty() or names.has(part.name))
-  warnings = parts.flat_map(part => part.omissions)
+fn picture_of(rule: Rule, names: [Text], on_paper: PrintJob?) -> Output {
+  var parts = rule.parts(names)
+  var warnings = parts.flat_map(part => part.omissions)
   job = on_paper else {
     guides.add_bar(edit parts)
     return Output { content: :text(svg.of_sheet(sheets.arrange(parts))), warnings }
   }
 
-  printout = Printout(Kit(parts, guide), job.paper, job.copies)
+  printout = Printout(Kit(parts, rule.guide()), job.paper, job.copies)
+  if rule.split_warning(names, job.paper) is some(warning) { warnings.push(warning) }
   Output { content: :pages(printout, job.stem), warnings }
 }
 
@@ -144,13 +143,11 @@ fn output_of(given: Options) -> Output {
   match given.command {
     :straight(options) => {
       job = print_job(options.paper, options.copies, given.out)
-      rule = options.rule(style)
-      picture_of(rule.parts(), rule.guide(), options.part, job)
+      picture_of(:straight(options.rule(style)), options.part, job)
     }
     :circular(options) => {
       job = print_job(options.paper, options.copies, given.out)
-      rule = options.rule(style)
-      picture_of(rule.parts(), rule.guide(), options.part, job)
+      picture_of(:circular(options.rule(style)), options.part, job)
     }
     :scales => Output { content: :text(listings.of_scales()) }
     :stretches(scale, listing) => Output {

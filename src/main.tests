@@ -326,9 +326,14 @@ test "a class set of the usual rule is one file, to print many times" with scena
   })
 }
 
+fn split_warning(size: Str) -> Text {
+  "sliderule: parts were split to fit the paper. They'd fit whole at a {size} mm\n"
+}
+
 test "the usual rule is split for US Letter" with scenarios {
   with_tool(() => {
     result = run_command("straight --paper letter -o rule.svg")
+    expect result.stderr == split_warning("--length of 233")
     expect result.exit_code == 0 and result.stdout == """
       rule-1.svg x1: body 1/2, body 2/2, slide 1/2
       rule-2.svg x1: slide 2/2, cursor, straps, guide
@@ -352,6 +357,7 @@ test "the usual rule is split for US Letter" with scenarios {
 test "a large wheel is split both ways" with scenarios {
   with_tool(() => {
     result = run_command("circular -d 300 --paper a4 -o big.svg")
+    expect result.stderr == split_warning("--diameter of 194")
     expect result.exit_code == 0 and result.stdout == """
       big-1.svg x1: base 1/4
       big-2.svg x1: base 2/4
@@ -373,6 +379,7 @@ test "a large wheel is split both ways" with scenarios {
 test "a meter-long rule takes four sheets of A4" with scenarios {
   with_tool(() => {
     result = run_command("straight -l 1000 --paper a4 -o wall")
+    expect result.stderr == split_warning("--length of 251")
     expect result.exit_code == 0 and result.stdout == """
       wall-1.svg x1: body 1/4, body 2/4
       wall-2.svg x1: body 3/4, body 4/4
@@ -431,5 +438,35 @@ test "pages are listed with their folder as it was given, and no other file is t
 
     failed = run_command("straight -p guide --paper a4 -o missing/rule")
     expect failed.exit_code == 1 and failed.stdout == "" and failed.stderr.contains("rule-1.svg")
+  })
+}
+
+test "the warning goes by the chosen parts, and gives no size if none would fit" with scenarios {
+  with_tool(() => {
+    without_size: Text = "sliderule: parts were split to fit the paper\n"
+    for (arguments, warning) in [
+      ("circular -d 300 -p dial --paper a4", split_warning("--diameter of 239")),
+      ("circular -d 526.001 -p cursor --paper a4", split_warning("--diameter of 526")),
+      ("circular -d 526 -p cursor -p guide --paper a4", ""),
+      ("straight -l 251.001 --paper a4", split_warning("--length of 251")),
+      ("straight -p slide --paper 100x100", split_warning("--length of 54")),
+      ("straight --paper 100x100", without_size),
+      // A base that's small enough would leave nothing for the dial.
+      ("circular --base L,K,A,S,T,D --dial C --paper 100x100", without_size),
+    ] {
+      result = run_command("{arguments} -g 2 -o rule")
+      expect result.exit_code == 0 and result.stderr == warning
+      expect result.stdout.contains(" 1/") == (warning != "")
+    }
+  })
+}
+
+test "copies and pieces don't repeat a warning" with scenarios {
+  with_tool(() => {
+    rule = "straight -c a=2,b=2,c=2,d=2"
+    once = run_command(rule).stderr
+    expect once.contains("no room")
+    expect run_command("{rule} --paper letter --copies 3 -o rule").stderr
+      == once + split_warning("--length of 233")
   })
 }

@@ -40,6 +40,11 @@ fn all_fit(parts: [Part], room: Area) -> Bool {
   parts.all(part => papers.area_of(part).fits_in(room))
 }
 
+// Says whether the parts fit the paper without being split, all of them the same way up.
+pub fn fit_whole(parts: [Part], paper: Paper) -> Bool {
+  Orientation.all.any(orientation => all_fit(parts, paper.room(orientation)))
+}
+
 fn Plan.areas(self) -> List<Area> { @pieces.map(((_, piece)) => piece.area()) }
 
 // Fewer parts and pieces are better, and then fewer sheets.

@@ -46,6 +46,17 @@ pub fn Rule.guide(self) -> Guide {
   guides.assembly(steps, over_ten, @top + @bottom, @slide, @width())
 }
 
+// The parts that are cut out, without their scales. These can be measured at any length.
+pub fn Rule.blanks(self) -> List<Part> {
+  [@blank_body(), @blank_slide(), @cursor_part(), @straps_part()]
+}
+
+fn Rule.blank_body(self) -> Part {
+  card("body", @width(), flap_height(@bottom) + @folded_height() + flap_height(@top))
+}
+
+fn Rule.blank_slide(self) -> Part { card("slide", @width(), @folded_height() - 2.0 * clearance) }
+
 fn Rule.width(self) -> F64 { F64(@length) + 2.0 * margin }
 
 // A flap without scales is still there, to hold the slide.
@@ -59,9 +70,9 @@ fn Rule.folded_height(self) -> F64 { flap_height(@top) + @window_height() + flap
 fn Rule.body_part(self) -> Part {
   upper_fold = flap_height(@bottom)
   lower_fold = upper_fold + @folded_height()
-  height = lower_fold + flap_height(@top)
 
-  var part = card("body", @width(), height)
+  var part = @blank_body()
+  height = part.height
   for y in [upper_fold, lower_fold] {
     part.shapes.push(:line(:fold, Point { x: 0.0, y }, Point { x: @width(), y }))
   }
@@ -94,7 +105,7 @@ fn Rule.slide_part(self) -> Part {
 
   // The first scale faces the top flap, unless it's the only one and the bottom flap needs it.
   faces_top = @slide.size > 1 or @bottom.is_empty()
-  var part = card("slide", @width(), @folded_height() - 2.0 * clearance)
+  var part = @blank_slide()
   for row, scale in @slide {
     track = if row == 0 and faces_top {
       @track(window_top, :below, true)

@@ -1,0 +1,63 @@
+// A rule of either shape. Wherever `names` chooses parts, an empty list chooses them all.
+import ./circular
+import ./drawings { Part }
+import ./guides { Guide }
+import ./papers { Paper }
+import ./printouts
+import ./refusals { Refusal }
+import ./sizes { Extent, Mm }
+import ./straight
+
+pub type Rule = straight(straight.Rule) | circular(circular.Rule)
+
+pub fn Rule.parts(self, names: [Text]) -> List<Part> {
+  all_parts = match self {
+    :straight(rule) => rule.parts()
+    :circular(rule) => rule.parts()
+  }
+
+  known = all_parts.map(part => part.name)
+  if names.any(name => not known.has(name)) { fail Refusal.unknown_part(known) }
+  chosen(all_parts, names)
+}
+
+fn chosen(parts: [Part], names: [Text]) -> List<Part> {
+  parts.filter(part => names.is_empty() or names.has(part.name))
+}
+
+pub fn Rule.guide(self) -> Guide {
+  match self {
+    :straight(rule) => rule.guide()
+    :circular(rule) => rule.guide()
+  }
+}
+
+// Returns none if the chosen parts needn't be split.
+pub fn Rule.split_warning(self, names: [Text], paper: Paper) -> Text? {
+  (option, extent) = match self {
+    :straight(rule) => ("--length", rule.length)
+    :circular(rule) => ("--diameter", rule.diameter)
+  }
+
+  if @would_fit(extent, names, paper) { return none }
+  warning = "parts were split to fit the paper"
+  for smaller in reverse 1..=extent.to_int(:floor) {
+    if @would_fit(Mm(smaller), names, paper) {
+      return "{warning}. They'd fit whole at a {option} of {smaller} mm"
+    }
+  }
+
+  warning
+}
+
+// Says whether the chosen parts would fit whole, if the rule had that length or diameter.
+fn Rule.would_fit(self, extent: Extent, names: [Text], paper: Paper) -> Bool {
+  blanks = match self {
+    :straight(rule) => straight.Rule { ..rule, length: extent }.blanks()
+    :circular(rule) => circular.Rule { ..rule, diameter: extent }.blanks()
+  }
+
+  // At a small diameter, the base's rings leave nothing for a dial.
+  parts = chosen(blanks, names)
+  parts.all(part => part.width > 0.0) and printouts.fit_whole(parts, paper)
+}
