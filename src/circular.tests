@@ -124,6 +124,15 @@ test "scales that would reach the fastener are refused, with a diameter that wil
   expect Rule { ..usual, diameter: 104.4 }.parts().size >= 2
 }
 
+test "on paper, the usual scales fit in 100 mm, and any innermost scale clears a 14 mm fastener" {
+  rule = Rule { ..usual, diameter: 100, dial: [:c, :ci, each(Scale.all)], is_on_paper: true }
+  expect Rule { ..rule, diameter: 99.999 }.parts() fails :too_many_rings(_)
+  dial = rule.parts()[1]
+  rings = bands_of(dial, point => polar(dial, point).1)
+  expect_rows(rings, rule.dial.reversed())
+  expect rings[0].low > 7.0
+}
+
 test "a gap that's wider than the ring is refused" {
   expect Rule { ..usual, style: Style { min_gap: 200 } }.parts() fails :too_crowded(_)
 }

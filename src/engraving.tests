@@ -31,7 +31,7 @@ fn engraved_part(scale: Scale, length: Extent, style: Style) -> Part {
 type Length = sizes.Mm where 1 <= it <= 300
 
 // No ring of a rule is smaller, since it would reach the fastener.
-type Radius = sizes.Mm where 15.2 <= it <= 80
+type Radius = sizes.Mm where 13 <= it <= 80
 type Form = straight(Length) | round(Radius)
 type Thousandths = Int where 2 <= it <= 100
 

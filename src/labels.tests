@@ -10,7 +10,7 @@ import ./tracks { Side }
 type Carrier = Scale where it is :c | :d | :ci | :di | :a | :b
 
 // No ring of a rule is smaller, since it would reach the fastener.
-type Radius = sizes.Mm where 15.2 <= it <= 60
+type Radius = sizes.Mm where 13 <= it <= 60
 
 // From the starting mark, in tenths of a millimeter. The ring's name begins at about -35.
 type Nearby = Int where -100 <= it <= 60
@@ -141,7 +141,7 @@ test "a ring keeps its name, which hides no constant if it could stand elsewhere
 }
 
 test "the name hides neither of two constants near the top of the usual dial, or of the smallest" {
-  (scale, radius) = (each(Scale.c, :ci, :a), each(Radius(47.4), Radius(15.2)))
+  (scale, radius) = (each(Scale.c, :ci, :a), each(Radius(47.4), Radius(15.2), Radius(13)))
   for first in -90..=50 by 10 {
     for second in -90..=50 by 10 {
       expect_fair_shares(Crowd { scale, radius, side: :below, wishes: [(first, 1), (second, 1)] })

@@ -354,6 +354,23 @@ test "the usual rule is split for US Letter" with scenarios {
   })
 }
 
+test "a class set of small wheels goes two to a page" with scenarios {
+  with_tool(() => {
+    result = run_command("circular -d 100 --paper a4 --copies 25 -o wheel.svg")
+    expect result.exit_code == 0 and result.stderr == "" and result.stdout == """
+      wheel-1.svg x12: base, dial, cursor, guide, base, dial, cursor, guide
+      wheel-2.svg x1: base, dial, cursor, guide
+      sheets: 13, portrait
+
+      """
+
+    source = page("wheel-1.svg")
+    expect source.count(`<circle class="cut" cx="50" cy="50" r="50" `) == 2
+    expect source.contains(">Page 1 of 2<") and not source.contains("First join")
+    expect prose_in(source).count("If you reach or pass 1 on D") == 2
+  })
+}
+
 test "a large wheel is split both ways" with scenarios {
   with_tool(() => {
     result = run_command("circular -d 300 --paper a4 -o big.svg")
