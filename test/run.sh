@@ -12,3 +12,10 @@ all=C,D,CI,DI,A,B,K,L,S,T,ST,LL1,LL2,LL3
 
 "$PROGRAM" circular --out rule.svg
 "$PROGRAM" circular | cmp - rule.svg
+
+# The most pieces that can be asked for.
+status=0
+"$PROGRAM" circular -d 10000 -g 10 --paper 100x100 --copies 200 -o huge 2> refusal || status=$?
+test $status = 2
+grep -q 'too many pages' refusal
+test ! -e huge-1.svg
