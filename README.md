@@ -48,6 +48,33 @@ A ring's name stands just before its starting mark, and moves aside if it would 
 
 The exit code is 2 if the rule can't be made as asked, and 1 if it can't be saved.
 
+## Class sets and large rules
+
+`--paper` saves numbered pages of your paper's size, and lists how many of each to print. It takes
+`a4`, `a3`, `letter`, `legal`, or two sizes from 100 to 2000 mm, as in `210x297`, and it needs `-o`.
+With it, `--copies` makes up to 200 rules. This is a class set:
+
+    $ sliderule straight --paper a4 --copies 30 -o class.svg
+    class-1.svg x30: body, slide, cursor, straps, guide
+    sheets: 30, landscape
+
+And this is a meter-long rule for the wall:
+
+    $ sliderule straight -l 1000 --paper a4 -o wall
+    sliderule: parts were split to fit the paper. They'd fit whole at a --length of 251 mm
+    wall-1.svg x1: body 1/4, body 2/4
+    wall-2.svg x1: body 3/4, body 4/4
+    wall-3.svg x1: slide 1/4, slide 2/4, slide 3/4
+    wall-4.svg x1: slide 4/4, cursor, straps, guide
+    sheets: 4, landscape
+
+A part that's too large for the page is split into pieces that overlap by 10 mm, numbered in reading
+order. Cut one through its two green join marks, and glue it on its neighbor with the marks together.
+Do that before you cut the part out, since the marks are outside it.
+
+The pages are all one way up, which is chosen to give the fewest pieces and then the fewest sheets.
+A rule that would take over 100 files is refused.
+
 ## What's proved, and what's tested
 
 These are proved of every scale, at any gap. They're about the places that the program works out for
@@ -78,6 +105,16 @@ Of the list of constants, it's proved that each printed name goes to the scales 
 that it was given, and that the list is refused for two values just if a name has two. Their order,
 and which names print alike, are only tested.
 
+These are proved of pages. They're about sizes and places in micrometers, and not about the drawing.
+
+- If a set of parts and pieces is laid out, its pages, each taken as many times as its count, hold
+  exactly the copies that were asked for of each. Each lies within the room, at least 6 mm from the
+  others. That it's refused only for over 100 files is only tested.
+- Each side of a part is divided into the fewest strips that fit the room. They cover it from end to
+  end, neighbors overlap by exactly 10 mm, and each is within a micrometer of an equal share.
+
+It's also proved that a command that's refused saves nothing.
+
 These are only tested:
 
 - That a value's place is right, so that scales line up at their starting marks and give right
@@ -99,7 +136,11 @@ These are only tested:
   anything.
 - That a student who follows the printed way to multiply gets the product of any two numbers from 1
   to 10.
-- The SVG. Two scripts check the built program's against formulas of their own: test/measure.py the
-  ticks, and test/read.py the numerals, the constants and the layout.
+- On paper: the size of the room, the order of parts, which way up the pages are, that a repeated page
+  is saved once, the files' names and their list, the warning of split parts, and that ink is clear
+  of other parts and 5 mm from the paper's edge.
+- That the pieces, as they're drawn and joined at their marks, make the unsplit part.
+- The SVG. Three scripts check the built program's by means of their own: test/measure.py the ticks,
+  test/read.py the numerals, the constants and the layout, and test/assemble.py the pages and pieces.
 
-The limits on sizes and the gap are checked at run time, as the command line is read.
+The limits on sizes, the gap and the copies are checked at run time, as the command line is read.
