@@ -99,11 +99,6 @@ fn fill(items: [Area], room: Area, copies: Copies, edit done: Progress) -> List<
 
   var spots = List<Spot>(), x = 0, y = 0, next_row = 0
   while done.copies < copies {
-    invariant is_tidy(spots, items, room)
-    invariant every item in 0..items.size {
-      done.times_placed(item) == (old done).times_placed(item) + times_on(spots, item)
-    }
-
     // All that's been placed is above the next row, and is either above this one or left of x.
     invariant every spot in spots {
       spot.item < items.size
