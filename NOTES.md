@@ -1,11 +1,10 @@
 # Notes
 
 ## Open questions
-- **How small may the usual wheel be?** The class set in the ticket on paper is `circular -d 100`, but
-  six scales have needed 104.4 mm, to keep the rings 8 mm from the center, and that ticket changes
-  nothing without `--paper`. To meet both, rings may come within 5.8 mm with `--paper` only. Their
-  numerals then clear a fastener's head of 14 mm across, in place of 18 mm. One limit for both would
-  be simpler: which?
+- **May what sticks out of an enlarged card keep its plain length?** The ticket enlarges "all that's
+  drawn for" a card, but keeps the spacing, the join marks and the labels. Cutting guides of 4 mm or
+  more would then break rule 11, and the feet of ticks would run over a piece's marks and label. So
+  both stop where they do on the plain rule. Only the offcuts differ from a photocopy.
 
 ## Rules that must always hold
 1. Every tick stands for an exact decimal, and none is drawn twice where two stretches meet.
@@ -24,6 +23,8 @@
     paper's edge.
 12. Joined at their marks, a part's pieces make the unsplit part at its true size, with nothing lost
     or moved.
+13. An enlarged rule has just the ticks and numerals of the plain one, each N times as far along.
+    `--enlarge 1` changes nothing.
 
 ## Other rules
 - A stretch begins and ends at round numbers, or at the last tick before an end that isn't one. Of
@@ -37,13 +38,16 @@
   C, but not 9, 11, 13 on T. A stretch whose finest subdivision would break that isn't used.
 - The gap is measured between the middles of ticks. On a ring it's a straight line, at the radius of
   the innermost end of any tick, so C and D on one wheel may break at different values.
-- A length or a diameter is at most 10 m, and the gap is at least 0.2 mm, since a tick is 0.15 mm
-  wide. Sizes have at most three decimal places.
+- A length or a diameter is at most 10 m, even once it's enlarged, and the gap is at least 0.2 mm,
+  since a tick is 0.15 mm wide. Sizes have at most three decimal places.
 - A rule is refused if a scale's round numbers can't be joined by stretches at that gap (which takes
   a gap of over 2.6% of the scale), if a scale has no room for the numerals at its ends, or
-  if its rings would come within 8 mm of the center, or 5.8 mm with `--paper`.
-- Tick heights and text sizes are the same on a rule of any size. Where numerals would crowd, the
+  if its rings would come within 5.8 mm of the center. All of that is measured before enlarging.
+- Tick heights and text sizes are the same at any length or diameter. Where numerals would crowd, the
   less round ones are left out. If K has no room for 10 or 100, that decade's digits go too.
+- At any `--enlarge`, cutting guides stop 2 mm outside a card, and the feet of ticks at most 0.8 mm
+  outside it, or outside a disc's square. The guide keeps its plain width. The fastener's hole keeps
+  its 3 mm, but its line thickens and its cross grows.
 - A ring starts at the top and runs clockwise. Its two ends share one mark, with the lower numeral
   if that end has one.
 - Constants go on C, D, CI, DI, A and B. One that's off the scale is moved onto it by tens, or on A
@@ -77,7 +81,8 @@
   Join marks are green, and start 1 mm outside a piece, beyond the feet of any ticks. Its label is
   centered below it.
 - If a chosen part is split, the guide begins with how to join pieces. The warning's length or diameter
-  goes by the parts' sizes alone, either way up, so a rule that small may still be refused.
+  is one to ask for with the same `--enlarge`. It goes by the parts' sizes, either way up, and by the
+  room that a wheel's rings need, so a rule that small may still be refused for its gap or numerals.
 - A paper's name may be in either case. Only a final `.svg`, in lower case, is dropped from `-o`, so
   `-o rule.v2` writes rule.v2-1.svg. With `--paper`, an `-o` that ends in a slash, or whose last name
   is `.` or `..`, is refused.
