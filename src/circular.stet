@@ -12,11 +12,7 @@ import ./tracks { Track, breadth }
 const rim = 1.0
 
 // The radius that's kept clear for the fastener's head.
-const hub = 8.0
-
-// This lets a class set have the usual six scales on wheels of 100 mm. See NOTES.md's open
-// question.
-const hub_on_paper = 5.8
+const hub = 5.8
 
 const steps = """
   Cut along the gray lines, with most care around the dial. Pierce each part exactly at its cross.
@@ -27,17 +23,10 @@ const over_ten =
   "If you reach or pass 1 on D on the way, going clockwise, multiply the reading by 10."
 
 // Each list of scales goes from the outside in, so the base's last scale faces the dial's first.
-pub data Rule {
-  diameter: Extent,
-  style: Style,
-  base: List<Scale>,
-  dial: List<Scale>,
-  is_on_paper: Bool = false,
-}
+pub data Rule { diameter: Extent, style: Style, base: List<Scale>, dial: List<Scale> }
 
 pub fn Rule.parts(self) -> List<Part> {
-  clear = if @is_on_paper { hub_on_paper } else { hub }
-  least_diameter = (2.0 * (rim + F64(@base.size + @dial.size) * breadth + clear)).round_to(3)
+  least_diameter = (2.0 * (rim + F64(@base.size + @dial.size) * breadth + hub)).round_to(3)
   if F64(@diameter) < least_diameter { fail Refusal.too_many_rings(least_diameter) }
 
   [@base_part(), @dial_part(), @cursor_part(), @guide().with_bar()]

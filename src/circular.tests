@@ -90,7 +90,7 @@ test "on a wheel, each scale has a ring of its own, in order, where it can be se
   turning: Few,
   spare: Spare,
 ) {
-  diameter = sizes.Mm.units(18_000 + 14_400 * (fixed.size + turning.size)) + spare
+  diameter = sizes.Mm.units(13_600 + 14_400 * (fixed.size + turning.size)) + spare
   style = Style { min_gap: 1.5, constants: [Known.pi.constant()] }
   parts = Rule { diameter, style, base: fixed, dial: turning }.parts()
   for part in parts { expect_within_bounds(part) }
@@ -107,7 +107,8 @@ test "on a wheel, each scale has a ring of its own, in order, where it can be se
 
   on_dial = bands_of(dial, point => polar(dial, point).1)
   expect_rows(on_dial, turning.reversed())
-  expect on_dial[0].low > 8.0 and is_close(on_dial[turning.size - 1].high, edge + 0.8)
+  expect on_dial[0].low > 7.0 + F64(spare) / 2.0
+  expect is_close(on_dial[turning.size - 1].high, edge + 0.8)
 }
 
 test "the two ends of a scale share one numeral" {
@@ -120,12 +121,12 @@ test "the two ends of a scale share one numeral" {
 }
 
 test "scales that would reach the fastener are refused, with a diameter that will do" {
-  expect Rule { ..usual, diameter: 104.399 }.parts() fails :too_many_rings(_)
-  expect Rule { ..usual, diameter: 104.4 }.parts().size >= 2
+  expect Rule { ..usual, diameter: 99.999 }.parts() fails :too_many_rings(_)
+  expect Rule { ..usual, diameter: 100 }.parts().size >= 2
 }
 
-test "on paper, the usual scales fit in 100 mm, and any innermost scale clears a 14 mm fastener" {
-  rule = Rule { ..usual, diameter: 100, dial: [:c, :ci, each(Scale.all)], is_on_paper: true }
+test "the usual scales fit in 100 mm, and any innermost scale clears a 14 mm fastener" {
+  rule = Rule { ..usual, diameter: 100, dial: [:c, :ci, each(Scale.all)] }
   expect Rule { ..rule, diameter: 99.999 }.parts() fails :too_many_rings(_)
   dial = rule.parts()[1]
   rings = bands_of(dial, point => polar(dial, point).1)
@@ -143,7 +144,7 @@ test "the cursor has an edge in line with its pivot, that crosses every ring" {
   expect lines_of(cursor.shapes, :cut).any(((inner, outer)) => {
     inner.x == pivot_at.x
       and outer.x == pivot_at.x
-      and distance(inner, pivot_at) <= hub
+      and distance(inner, pivot_at) <= 7.0
       and distance(outer, pivot_at) >= 75.0
   })
 }

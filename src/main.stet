@@ -100,13 +100,7 @@ fn Straight.rule(self, style: Style) -> straight.Rule {
 }
 
 fn Circular.rule(self, style: Style) -> circular.Rule {
-  circular.Rule {
-    diameter: @diameter,
-    style,
-    base: @base.scales,
-    dial: @dial.scales,
-    is_on_paper: @paper is not none,
-  }
+  circular.Rule { diameter: @diameter, style, base: @base.scales, dial: @dial.scales }
 }
 
 // What --paper asks for. `stem` is how the name of each file begins.

@@ -87,8 +87,8 @@ test "circular draws a base of the given diameter, and a dial" with scenarios {
     expect printed.contains(`<circle class="cut" cx="50" cy="50" r="50" `)
     expect printed.contains(`<circle class="cut" cx="41.8" cy="41.8" r="41.8" `)
     expect refusal_of("circular --dial none").contains("--dial needs a scale")
-    expect refusal_of("circular -d 100")
-      == "sliderule: that many scales need a --diameter of at least 104.4 mm\n"
+    expect refusal_of("circular -d 99.9")
+      == "sliderule: that many scales need a --diameter of at least 100 mm\n"
   })
 }
 
@@ -98,6 +98,14 @@ fn scales_drawn(arguments: Str) -> Text {
     .lines()
     .filter_map(line => line.strip_prefix(`<g class="scale `)?.trim_suffix(`">`))
     .join(" ")
+}
+
+test "a wheel of 100 mm has all six scales, even without --paper" with scenarios {
+  with_tool(() => {
+    expect run_command("circular -d 100 -o small.svg") == CommandResult {}
+    expect read_file("small.svg") == run_command("circular -d 100").stdout
+    expect scales_drawn("circular -d 100") == "D A L C CI S"
+  })
 }
 
 test "each option puts its scales on its own part, in the order given" with scenarios {

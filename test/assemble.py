@@ -144,7 +144,7 @@ def check(rule, width, height, copies):
 
 check("straight", 215.9, 279.4, 1)
 check("straight -l 1000", 210, 297, 30)
-check("circular -d 105", 210, 297, 25)
+check("circular -d 100", 210, 297, 25)
 check("circular -d 300", 210, 297, 1)
 check("circular -d 700 -p cursor", 210, 297, 9)
 check(f"straight -l 30 --top {ALL} --slide {ALL}", 100, 100, 2)
@@ -157,7 +157,7 @@ chance = random.Random(1)
 for _ in range(40):
     shape = chance.choice(["straight -g 1 -l", "circular -g 1 -d"])
     paper = (chance.randint(1000, 3000) / 10 for _ in range(2))
-    check(f"{shape} {chance.randint(105_000, 400_000) / 1000}", *paper, chance.randint(1, 30))
+    check(f"{shape} {chance.randint(100_000, 400_000) / 1000}", *paper, chance.randint(1, 30))
 
 # If a later page can't be saved, nothing is listed.
 os.mkdir("blocked-2.svg")

@@ -231,3 +231,7 @@ for name in ON_D:
         gap = round(chance.uniform(0.5, diameter / 12), 2)
         length = math.pi * (diameter - 23)
         check_cramped(length, gap, "circular", "-d", diameter, "--base", name, "--dial", name)
+
+# The smallest wheels, whose dials' rings come nearest to the center.
+for name, diameter in itertools.product(ON_D, (42.4, 44, 45.5)):
+    check_cramped(math.pi * (diameter - 23), 0.5, "circular", "-d", diameter, "--base", name, "--dial", name)
