@@ -26,10 +26,14 @@ const over_ten =
 pub data Rule { diameter: Extent, style: Style, base: List<Scale>, dial: List<Scale> }
 
 pub fn Rule.parts(self) -> List<Part> {
-  least_diameter = (2.0 * (rim + F64(@base.size + @dial.size) * breadth + hub)).round_to(3)
-  if F64(@diameter) < least_diameter { fail Refusal.too_many_rings(least_diameter) }
-
+  if not @has_room_for_rings() { fail Refusal.too_many_rings(@least_diameter()) }
   [@base_part(), @dial_part(), @cursor_part(), @guide().with_bar()]
+}
+
+pub fn Rule.has_room_for_rings(self) -> Bool { F64(@diameter) >= @least_diameter() }
+
+fn Rule.least_diameter(self) -> F64 {
+  (2.0 * (rim + F64(@base.size + @dial.size) * breadth + hub)).round_to(3)
 }
 
 pub fn Rule.guide(self) -> Guide {

@@ -478,6 +478,11 @@ test "the warning goes by the chosen parts, and gives no size if none would fit"
       ("straight --paper 100x100", without_size),
       // A base that's small enough would leave nothing for the dial.
       ("circular --base L,K,A,S,T,D --dial C --paper 100x100", without_size),
+      // Six scales need 100 mm, and five need 85.6 mm.
+      ("circular --paper 116x200", split_warning("--diameter of 100")),
+      ("circular --paper 115.999x200", without_size),
+      ("circular --dial C,S --paper 102x200", split_warning("--diameter of 86")),
+      ("circular --dial C,S --paper 101.9x200", without_size),
     ] {
       result = run_command("{arguments} -g 2 -o rule")
       expect result.exit_code == 0 and result.stderr == warning

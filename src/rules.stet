@@ -50,14 +50,17 @@ pub fn Rule.split_warning(self, names: [Text], paper: Paper) -> Text? {
   warning
 }
 
-// Says whether the chosen parts would fit whole, if the rule had that length or diameter.
+// Says whether the chosen parts would fit whole, if the rule had that length or diameter. A wheel
+// that's too small for its rings has no parts to fit.
 fn Rule.would_fit(self, extent: Extent, names: [Text], paper: Paper) -> Bool {
   blanks = match self {
     :straight(rule) => straight.Rule { ..rule, length: extent }.blanks()
-    :circular(rule) => circular.Rule { ..rule, diameter: extent }.blanks()
+    :circular(rule) => {
+      resized = circular.Rule { ..rule, diameter: extent }
+      if not resized.has_room_for_rings() { return false }
+      resized.blanks()
+    }
   }
 
-  // At a small diameter, the base's rings leave nothing for a dial.
-  parts = chosen(blanks, names)
-  parts.all(part => part.width > 0.0) and printouts.fit_whole(parts, paper)
+  printouts.fit_whole(chosen(blanks, names), paper)
 }
