@@ -6,15 +6,17 @@ pub const overrun = 2.0
 pub data Point { x: F64, y: F64 }
 pub data Frame { left: F64, top: F64, right: F64, bottom: F64 }
 
+pub data Dashes { ink: F64, space: F64 }
+
 // `class` is what the SVG calls the line. A dashed tick's dashes are spaced so that a starting or
 // end mark has ink at the spine and at its tip, whether or not its foot runs past an edge.
-pub table Pen | class: Str | color: Str | width: F64 | dashes: Str? {
+pub table Pen | class: Str | color: Str | width: F64 | dashes: Dashes? {
   tick        | "tick"     | "#000"     | 0.15       | none
-  dashed_tick | "tick"     | "#000"     | 0.15       | "0.45 0.3"
+  dashed_tick | "tick"     | "#000"     | 0.15       | Dashes { ink: 0.45, space: 0.3 }
   spine       | "spine"    | "#000"     | 0.1        | none
   cut         | "cut"      | "#777"     | 0.1        | none
   pointer     | "pointer"  | "#1545b0"  | 0.15       | none
-  fold        | "fold"     | "#777"     | 0.15       | "2 1.5"
+  fold        | "fold"     | "#777"     | 0.15       | Dashes { ink: 2.0, space: 1.5 }
   join        | "join"     | "#0a7a30"  | 0.2        | none
 }
 
@@ -70,6 +72,8 @@ pub type Shape =
   | group(name: Text, List<Shape>)
   // What the shapes draw inside the frame, moved so that their point `origin` is at 0, 0.
   | cropped(Frame, origin: Point, List<Shape>)
+  // The shapes as a photocopier would enlarge them from 0, 0, with their lettering and their pens.
+  | enlarged(factor: F64, List<Shape>)
 
 // Leaves out shapes that can't have any ink inside the frame.
 pub fn Frame.shapes_near(self, shapes: [Shape]) -> List<Shape> {
@@ -81,6 +85,10 @@ pub fn Frame.shapes_near(self, shapes: [Shape]) -> List<Shape> {
       :words(words) =>
         @is_near(words.at, words.at, words.font.width_of(words.text) + words.font.size)
       :cropped(_, _, _) => true
+      :enlarged(factor, inner) => {
+        near.push(:enlarged(factor, @reduced(factor).shapes_near(inner)))
+        continue
+      }
       :group(name, inner) => {
         kept = @shapes_near(inner)
         if not kept.is_empty() { near.push(:group(name, kept)) }
@@ -92,6 +100,15 @@ pub fn Frame.shapes_near(self, shapes: [Shape]) -> List<Shape> {
   }
 
   near
+}
+
+fn Frame.reduced(self, factor: F64) -> Frame {
+  Frame {
+    left: @left / factor,
+    top: @top / factor,
+    right: @right / factor,
+    bottom: @bottom / factor,
+  }
 }
 
 // Says whether the box with those opposite corners comes within `reach` of the frame.

@@ -102,6 +102,8 @@ pub fn points_of(shapes: [Shape]) -> List<Point> {
     ].map(((x, y)) => Point { x: center.x + x, y: center.y + y })
     :words(words) => corners(words)
     :group(_, inner) => points_of(inner)
+    :enlarged(factor, inner) =>
+      points_of(inner).map(point => Point { x: factor * point.x, y: factor * point.y })
     :cropped(frame, origin, _) => [
       Point { x: frame.left - origin.x, y: frame.top - origin.y },
       Point { x: frame.right - origin.x, y: frame.bottom - origin.y },

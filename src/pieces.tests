@@ -148,3 +148,14 @@ test "a line or a circle that only passes through a piece is drawn on it" {
   expect of_part(part, a4_room)[1].cut_from(part).shapes[0] is :cropped(_, _, shown)
     and shown == shapes
 }
+
+test "a piece has the enlarged shapes whose ink reaches it, even from well outside" {
+  tick = Shape.line(:tick, Point { x: 14.45, y: 0.0 }, Point { x: 14.45, y: 3.0 })
+  numeral = Words { text: "10", font: :numeral, ink: :black, at: Point { x: 13.5, y: 6.0 } }
+  far = Shape.words(Words { ..numeral, at: Point { x: 2.0, y: 6.0 } })
+
+  // The second piece starts at 145 mm.
+  part = Part { ..blank(300.0, 100.0), shapes: [:enlarged(10.0, [far, tick, :words(numeral)])] }
+  expect of_part(part, a4_room)[1].cut_from(part).shapes[0] is :cropped(_, _, shown)
+    and shown == [:enlarged(10.0, [tick, :words(numeral)])]
+}

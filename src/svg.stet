@@ -33,28 +33,31 @@ fn id_of(name: Str, nth_copy: Int) -> Text {
   if nth_copy == 1 { word } else { "{word}-copy-{nth_copy}" }
 }
 
-fn elements(shapes: [Shape], part_index: Int) -> List<Html> {
-  shapes.map(shape => element(shape, part_index))
+// `factor` is how many times as large the shapes are drawn. It's worked into each number, and isn't
+// left to a transform, which would enlarge the numbers' rounding too.
+fn elements(shapes: [Shape], part_index: Int, factor: F64 = 1.0) -> List<Html> {
+  shapes.map(shape => element(shape, part_index, factor))
 }
 
-fn element(shape: Shape, part_index: Int) -> Html {
+fn element(shape: Shape, part_index: Int, factor: F64 = 1.0) -> Html {
   match shape {
     :line(pen, start, end) => {
-      path = "M{number(start.x)} {number(start.y)}L{number(end.x)} {number(end.y)}"
+      path = "M{pair(start.x, start.y, factor)}L{pair(end.x, end.y, factor)}"
+      dashes = pen.dashes.map(each => pair(each.ink, each.space, factor))
       """
-        <path class="{pen.class}" d="{path}" stroke="{pen.color}" stroke-width="{number(pen.width)}" stroke-dasharray="{pen.dashes}"/>
+        <path class="{pen.class}" d="{path}" stroke="{pen.color}" stroke-width="{number(factor * pen.width)}" stroke-dasharray="{dashes}"/>
 
         """
     }
     :circle(pen, center, radius) => {
-      (x, y) = (number(center.x), number(center.y))
+      (x, y) = (number(factor * center.x), number(factor * center.y))
       """
-        <circle class="{pen.class}" cx="{x}" cy="{y}" r="{number(radius)}" fill="none" stroke="{pen.color}" stroke-width="{number(pen.width)}"/>
+        <circle class="{pen.class}" cx="{x}" cy="{y}" r="{number(factor * radius)}" fill="none" stroke="{pen.color}" stroke-width="{number(factor * pen.width)}"/>
 
         """
     }
     :words(words) => {
-      (x, y) = (number(words.at.x), number(words.at.y))
+      (x, y) = (number(factor * words.at.x), number(factor * words.at.y))
       anchor: Text? = if words.is_centered { none } else { "start" }
       rotation: Text? = if words.turn == 0.0 {
         none
@@ -63,23 +66,29 @@ fn element(shape: Shape, part_index: Int) -> Html {
       }
 
       """
-        <text x="{x}" y="{y}" transform="{rotation}" text-anchor="{anchor}" font-size="{number(words.font.size)}" font-weight="{words.font.weight}" fill="{words.ink.color}">{words.text}</text>
+        <text x="{x}" y="{y}" transform="{rotation}" text-anchor="{anchor}" font-size="{number(factor * words.font.size)}" font-weight="{words.font.weight}" fill="{words.ink.color}">{words.text}</text>
 
         """
     }
-    :group(name, shapes) => "<g class=\"{name}\">\n{elements(shapes, part_index)}</g>\n"
+    :group(name, shapes) => "<g class=\"{name}\">\n{elements(shapes, part_index, factor)}</g>\n"
     :cropped(frame, origin, shapes) => {
       // A part has at most one frame, so its place on the sheet gives that an id.
-      (x, y) = (number(frame.left - origin.x), number(frame.top - origin.y))
-      (width, height) = (number(frame.right - frame.left), number(frame.bottom - frame.top))
+      (x, y) = (number(factor * (frame.left - origin.x)), number(factor * (frame.top - origin.y)))
+      width = number(factor * (frame.right - frame.left))
+      height = number(factor * (frame.bottom - frame.top))
       """
         <clipPath id="frame{part_index}"><rect x="{x}" y="{y}" width="{width}" height="{height}"/></clipPath>
-        <g clip-path="url(#frame{part_index})"><g transform="translate({number(-origin.x)} {number(-origin.y)})">
-        {elements(shapes, part_index)}</g></g>
+        <g clip-path="url(#frame{part_index})"><g transform="translate({pair(-origin.x, -origin.y, factor)})">
+        {elements(shapes, part_index, factor)}</g></g>
 
         """
     }
+    :enlarged(further, shapes) => "{elements(shapes, part_index, factor * further)}"
   }
+}
+
+fn pair(first: F64, second: F64, factor: F64) -> Text {
+  "{number(factor * first)} {number(factor * second)}"
 }
 
 // To the nearest micrometer.

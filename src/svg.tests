@@ -50,6 +50,23 @@ test "cropped shapes are moved to their origin, and clipped to their frame" {
     """
 }
 
+test "enlarged shapes have thicker lines, longer dashes and larger letters, turned as before" {
+  (start, end) = (Point { x: 1.0, y: 2.0 }, Point { x: 3.0, y: 4.5004 })
+  words = Words { text: "2", font: :numeral, ink: :red, at: start, turn: 0.25 }
+  shapes: List<Shape> = [
+    :line(:fold, start, end),
+    :circle(:cut, start, 7.0),
+    :group("scale C", [:words(words)]),
+  ]
+  expect source_of(:enlarged(10.0, shapes)) == """
+    <path class="fold" d="M10 20L30 45.004" stroke="#777" stroke-width="1.5" stroke-dasharray="20 15"/>
+    <circle class="cut" cx="10" cy="20" r="70" fill="none" stroke="#777" stroke-width="1"/>
+    <g class="scale C">
+    <text x="10" y="20" transform="rotate(90 10 20)" font-size="27" fill="#c0201a">2</text>
+    </g>
+    """
+}
+
 test "each copy of a piece has an id of its own" {
   part = Part { name: "cursor 1/2", width: 20.0, height: 30.0, shapes: [] }
   placed = Placed { part, corner: Point { x: 8.0, y: 8.0 } }
