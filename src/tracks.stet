@@ -12,6 +12,9 @@ pub const breadth = 7.2
 // The distance from the spine to the near side of the labels.
 pub const label_height = 3.8
 
+// How far ticks run past an edge.
+pub const foot_length = 0.8
+
 // The line that the ticks stand on. A ring starts at its top, and runs clockwise.
 pub type Spine = line(start: Point, length: Extent) | ring(center: Point, radius: F64)
 
@@ -28,7 +31,7 @@ pub data Track { spine: Spine, side: Side, is_on_edge: Bool }
 // The height at which ticks begin. At an edge they start a little beyond it, so that a cut that
 // strays, or a slide that has some play, leaves no blank strip between the two scales.
 pub fn Track.foot(self) -> F64 {
-  if @is_on_edge { -0.8 } else { 0.0 }
+  if @is_on_edge { -foot_length } else { 0.0 }
 }
 
 pub fn fraction(place: Offset) -> F64 { F64(place) / F64(full_length) }

@@ -1,0 +1,58 @@
+// Enlarges a part as a photocopier would, except for the lines that stick out of its card.
+import ./drawings { Frame, Part, Pen, Point, Shape, overrun }
+import ./tracks { foot_length }
+
+pub type Enlargement = Int where 1 <= it <= 10, "has to be from 1 to 10"
+
+pub fn of_part(part: Part, times: Enlargement) -> Part {
+  if times == 1 { return part }
+  factor = F64(times)
+  Part {
+    ..part,
+    width: factor * part.width,
+    height: factor * part.height,
+    shapes: [:enlarged(factor, trimmed(part.shapes, part, factor))],
+  }
+}
+
+// Shortens lines so that, once enlarged, they stick out no further than a plain part's. The room
+// around a part doesn't grow, so they would reach a neighbor, a piece's label or the paper's edge.
+fn trimmed(shapes: [Shape], part: Part, factor: F64) -> List<Shape> {
+  shapes.map(shape => match shape {
+    :line(pen, start, end) => {
+      reach = (if pen is :cut { overrun } else { foot_length }) / factor
+      bounds = Frame {
+        left: -reach,
+        top: -reach,
+        right: part.width + reach,
+        bottom: part.height + reach,
+      }
+
+      :line(pen, pulled_in(start, end, bounds, pen), pulled_in(end, start, bounds, pen))
+    }
+    :group(name, inner) => :group(name, trimmed(inner, part, factor))
+    else => shape
+  })
+}
+
+// Moves one end of a line along it, until it's within the bounds.
+fn pulled_in(end: Point, other_end: Point, bounds: Frame, pen: Pen) -> Point {
+  (dx, dy) = (other_end.x - end.x, other_end.y - end.y)
+  var share = max(
+    share_outside(end.x, dx, bounds.left, bounds.right),
+    share_outside(end.y, dy, bounds.top, bounds.bottom),
+  )
+
+  // A dashed line loses whole dashes, so that those on the card stay where they were.
+  if pen.dashes is some(dashes) {
+    period = (dashes.ink + dashes.space) / dx.hypot(dy)
+    share = (share / period).ceil() * period
+  }
+
+  Point { x: end.x + share * dx, y: end.y + share * dy }
+}
+
+// How much of a move along one axis it takes to come between `low` and `high`.
+fn share_outside(from: F64, move: F64, low: F64, high: F64) -> F64 {
+  if from < low { (low - from) / move } else if from > high { (high - from) / move } else { 0.0 }
+}
