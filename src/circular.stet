@@ -2,6 +2,7 @@
 // fastener.
 import ./drawings { Part, Point, Shape }
 import ./engraving { Style }
+import ./enlargements { Enlargement }
 import ./guides { Guide }
 import ./refusals { Refusal }
 import ./scales { Scale }
@@ -14,6 +15,8 @@ const rim = 1.0
 // The radius that's kept clear for the fastener's head.
 const hub = 5.8
 
+const hole_radius = 1.5
+
 const steps = """
   Cut along the gray lines, with most care around the dial. Pierce each part exactly at its cross.
   Lay the dial on the base and the cursor on the dial, and join them with a paper fastener.
@@ -23,11 +26,18 @@ const over_ten =
   "If you reach or pass 1 on D on the way, going clockwise, multiply the reading by 10."
 
 // Each list of scales goes from the outside in, so the base's last scale faces the dial's first.
-pub data Rule { diameter: Extent, style: Style, base: List<Scale>, dial: List<Scale> }
+pub data Rule {
+  diameter: Extent,
+  style: Style,
+  base: List<Scale>,
+  dial: List<Scale>,
+  enlargement: Enlargement = 1,
+}
 
 pub fn Rule.parts(self) -> List<Part> {
   if not @has_room_for_rings() { fail Refusal.too_many_rings(@least_diameter()) }
-  [@base_part(), @dial_part(), @cursor_part(), @guide().with_bar()]
+  cards = [@base_part(), @dial_part(), @cursor_part()]
+  cards.map(part => enlargements.of_part(part, @enlargement)) + [@guide().with_bar()]
 }
 
 pub fn Rule.has_room_for_rings(self) -> Bool { F64(@diameter) >= @least_diameter() }
@@ -41,11 +51,14 @@ pub fn Rule.guide(self) -> Guide {
 }
 
 // The parts that are cut out, without their scales. These can be measured at any diameter.
-pub fn Rule.blanks(self) -> List<Part> { [@blank_base(), @blank_dial(), @cursor_part()] }
+pub fn Rule.blanks(self) -> List<Part> {
+  cards = [@blank_base(), @blank_dial(), @cursor_part()]
+  cards.map(part => enlargements.of_part(part, @enlargement))
+}
 
-fn Rule.blank_base(self) -> Part { disc("base", @base_radius()) }
+fn Rule.blank_base(self) -> Part { @disc("base", @base_radius()) }
 
-fn Rule.blank_dial(self) -> Part { disc("dial", @dial_radius()) }
+fn Rule.blank_dial(self) -> Part { @disc("dial", @dial_radius()) }
 
 fn Rule.base_radius(self) -> F64 { F64(@diameter) / 2.0 }
 
@@ -92,7 +105,7 @@ fn Rule.cursor_part(self) -> Part {
     (center.x, shoulder),
   ].map(((x, y)) => Point { x, y })
 
-  var shapes = pivot(center)
+  var shapes = @pivot(center)
   for i, corner in corners {
     shapes.push(:line(:cut, corner, corners[(i + 1) % corners.size]))
   }
@@ -107,19 +120,20 @@ fn Rule.cursor_part(self) -> Part {
   Part { name: "cursor", width, height, shapes }
 }
 
-fn disc(name: Str, radius: F64) -> Part {
+fn Rule.disc(self, name: Str, radius: F64) -> Part {
   center = Point { x: radius, y: radius }
-  shapes = [[Shape.circle(:cut, center, radius)], pivot(center)].join([])
+  shapes = [[Shape.circle(:cut, center, radius)], @pivot(center)].join([])
   Part { name, width: 2.0 * radius, height: 2.0 * radius, shapes }
 }
 
 fn center_of(part: Part) -> Point { Point { x: part.width / 2.0, y: part.height / 2.0 } }
 
-// The hole for the fastener, with a cross to aim the point at.
-fn pivot(center: Point) -> List<Shape> {
+// The hole for the fastener, with a cross to aim the point at. A larger rule takes the same
+// fastener, so the hole is drawn smaller by as much as it will be enlarged.
+fn Rule.pivot(self, center: Point) -> List<Shape> {
   Point { x, y } = center
   [
-    :circle(:cut, center, 1.5),
+    :circle(:cut, center, hole_radius / F64(@enlargement)),
     :line(:spine, Point { x: x - 3.0, y }, Point { x: x + 3.0, y }),
     :line(:spine, Point { x, y: y - 3.0 }, Point { x, y: y + 3.0 }),
   ]

@@ -5,6 +5,7 @@ import system { Setting }
 import ./circular
 import ./constants { ConstantList, Known }
 import ./engraving { Style }
+import ./enlargements { Enlargement }
 import ./guides
 import ./listings
 import ./pages { Copies }
@@ -14,7 +15,7 @@ import ./refusals { Refusal }
 import ./rules { Rule }
 import ./scales { Scale, ScaleList }
 import ./sheets
-import ./sizes { Extent, MinGap }
+import ./sizes { Extent, MinGap, max_extent }
 import ./straight
 import ./svg
 
@@ -39,23 +40,27 @@ data Straight {
   top: ScaleList = ScaleList { scales: [:k, :a] },  // the fixed scales above the slide
   slide: ScaleList = ScaleList { scales: [:b, :s, :ci, :c] },  // the sliding scales
   bottom: ScaleList = ScaleList { scales: [:d, :l] },  // the fixed scales below the slide
+  enlarge: Enlargement = 1,  // draw the parts this many times as large, from 1 to 10
   part: List<Text>,  // draw only this part: body, slide, cursor, straps or guide
   paper: Paper?,  // save pages for this paper: a4, a3, letter, legal, or as in 210x297
   copies: Copies?,  // how many rules to put on the pages, from 1 (the default) to 200
 }
   where not slide.scales.is_empty(), "--slide needs a scale",
-    not (top.scales.is_empty() and bottom.scales.is_empty()), "--top or --bottom needs a scale"
+    not (top.scales.is_empty() and bottom.scales.is_empty()), "--top or --bottom needs a scale",
+    length * enlarge <= max_extent, "--enlarge takes the length over 10000 mm"
 
 data Circular {
   diameter: Extent = 140,  // the diameter of the base
   base: ScaleList = ScaleList { scales: [:l, :a, :d] },  // the fixed scales, from the outside in
   dial: ScaleList = ScaleList { scales: [:c, :ci, :s] },  // the turning scales, from the outside in
+  enlarge: Enlargement = 1,  // draw the parts this many times as large, from 1 to 10
   part: List<Text>,  // draw only this part: base, dial, cursor or guide
   paper: Paper?,  // save pages for this paper: a4, a3, letter, legal, or as in 210x297
   copies: Copies?,  // how many rules to put on the pages, from 1 (the default) to 200
 }
   where not base.scales.is_empty(), "--base needs a scale",
-    not dial.scales.is_empty(), "--dial needs a scale"
+    not dial.scales.is_empty(), "--dial needs a scale",
+    diameter * enlarge <= max_extent, "--enlarge takes the diameter over 10000 mm"
 
 data Listing {
   length: Extent = 250,  // the length of the scale
@@ -73,6 +78,7 @@ Straight is cli.Cli {
   top as "--top SCALES",
   slide as "--slide SCALES",
   bottom as "--bottom SCALES",
+  enlarge as "--enlarge N",
   part as "-p --part NAME",
   paper as "--paper SIZE",
   copies as "--copies N"
@@ -82,6 +88,7 @@ Circular is cli.Cli {
   diameter as "-d --diameter MM",
   base as "--base SCALES",
   dial as "--dial SCALES",
+  enlarge as "--enlarge N",
   part as "-p --part NAME",
   paper as "--paper SIZE",
   copies as "--copies N"
@@ -96,11 +103,18 @@ fn Straight.rule(self, style: Style) -> straight.Rule {
     top: @top.scales,
     slide: @slide.scales,
     bottom: @bottom.scales,
+    enlargement: @enlarge,
   }
 }
 
 fn Circular.rule(self, style: Style) -> circular.Rule {
-  circular.Rule { diameter: @diameter, style, base: @base.scales, dial: @dial.scales }
+  circular.Rule {
+    diameter: @diameter,
+    style,
+    base: @base.scales,
+    dial: @dial.scales,
+    enlargement: @enlarge,
+  }
 }
 
 // What --paper asks for. `stem` is how the name of each file begins.

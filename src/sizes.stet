@@ -5,8 +5,11 @@ import ./stretches { Gap }
 
 pub type Mm = Decimal(3)
 
-// A length or a diameter. Up to this limit, a Value has places enough for the finest subdivision.
-pub type Extent = Mm where 0 < it <= 10_000, "has to be above 0 and at most 10000 mm"
+// Up to this limit, a Value has places enough for the finest subdivision.
+pub const max_extent: Mm = 10_000
+
+// A length or a diameter.
+pub type Extent = Mm where 0 < it <= max_extent, "has to be above 0 and at most 10000 mm"
 
 // A tick is 0.15 mm wide, so ticks that were any closer would run together.
 pub type MinGap = Mm where 0.2 <= it <= 10_000, "has to be from 0.2 to 10000 mm"

@@ -2,6 +2,7 @@
 // carry the fixed scales. The slide runs inside it, and shows in the window between the flaps.
 import ./drawings { Part, Point }
 import ./engraving { Style }
+import ./enlargements { Enlargement }
 import ./guides { Guide }
 import ./scales { Scale }
 import ./sizes { Extent }
@@ -36,10 +37,12 @@ pub data Rule {
   top: List<Scale>,
   slide: List<Scale>,
   bottom: List<Scale>,
+  enlargement: Enlargement = 1,
 }
 
 pub fn Rule.parts(self) -> List<Part> {
-  [@body_part(), @slide_part(), @cursor_part(), @straps_part(), @guide().with_bar()]
+  cards = [@body_part(), @slide_part(), @cursor_part(), @straps_part()]
+  cards.map(part => enlargements.of_part(part, @enlargement)) + [@guide().with_bar()]
 }
 
 pub fn Rule.guide(self) -> Guide {
@@ -48,7 +51,8 @@ pub fn Rule.guide(self) -> Guide {
 
 // The parts that are cut out, without their scales. These can be measured at any length.
 pub fn Rule.blanks(self) -> List<Part> {
-  [@blank_body(), @blank_slide(), @cursor_part(), @straps_part()]
+  cards = [@blank_body(), @blank_slide(), @cursor_part(), @straps_part()]
+  cards.map(part => enlargements.of_part(part, @enlargement))
 }
 
 fn Rule.blank_body(self) -> Part {
