@@ -152,12 +152,23 @@ check(f"straight -l 30 --top {ALL} --slide {ALL}", 100, 100, 2)
 # The largest sizes, with the most copies.
 check("straight -l 10000 -g 2", 210, 297, 200)
 check("circular -d 10000 -g 10", 2000, 2000, 200)
+check("straight -l 1000 -g 2 --enlarge 10", 2000, 2000, 200)
+check("circular -d 1000 -g 10 --enlarge 10", 2000, 2000, 200)
 
 chance = random.Random(1)
 for _ in range(40):
     shape = chance.choice(["straight -g 1 -l", "circular -g 1 -d"])
     paper = (chance.randint(1000, 3000) / 10 for _ in range(2))
     check(f"{shape} {chance.randint(100_000, 400_000) / 1000}", *paper, chance.randint(1, 30))
+
+# An enlarged part has no more room around it than a plain one, whether or not it's split.
+check("straight --enlarge 4", 210, 297, 1)
+check("circular --enlarge 4", 210, 297, 1)
+for times in range(2, 11):
+    for rule in ("straight -l 100 -g 1", "circular -d 100 -g 1"):
+        check(f"{rule} --enlarge {times}", 2000, 2000, 3)
+        paper = (chance.randint(300 * times + 400, 1000 * times) / 10 for _ in range(2))
+        check(f"{rule} --enlarge {times}", *paper, chance.randint(1, 3))
 
 # If a later page can't be saved, nothing is listed.
 os.mkdir("blocked-2.svg")

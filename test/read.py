@@ -209,6 +209,11 @@ for rule in (
     counts = check_sheet(*rule, "-c", "pi,e,root2,radian,g=9.81", constants=KNOWN)
     assert len(counts) == 28 and min(counts) >= 10
 
+# Enlarged parts lie apart too, on a sheet whose bar is still true.
+for shape, times in itertools.product(("straight", "circular"), range(2, 11)):
+    document = ET.fromstring(run(shape, "--enlarge", times))
+    check_layout(document, list(marks_in(document)))
+
 # Every choice of parts has one bar, on a rule that's narrower than the bar too.
 for rules, parts in (
     (["straight", "straight -l 10 -g 0.2"], ["body", "slide", "cursor", "straps", "guide"]),

@@ -9,6 +9,7 @@ set -eu
 all=C,D,CI,DI,A,B,K,L,S,T,ST,LL1,LL2,LL3
 "$PROGRAM" straight --length 10000 --gap 0.2 --top $all --slide C | tail -n 1 | grep -qx '</svg>'
 "$PROGRAM" circular --diameter 10000 --gap 0.2 --base $all --dial C | tail -n 1 | grep -qx '</svg>'
+"$PROGRAM" circular -d 5000 --enlarge 2 --gap 0.2 --base $all --dial C | tail -n 1 | grep -qx '</svg>'
 
 "$PROGRAM" circular --out rule.svg
 "$PROGRAM" circular | cmp - rule.svg
