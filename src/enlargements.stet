@@ -4,7 +4,28 @@ import ./tracks { foot_length }
 
 pub type Enlargement = Int where 1 <= it <= 10, "has to be from 1 to 10"
 
+// Says whether two drawings have the same things in the same order, apart from where lines end.
+spec fn is_copy(plain: [Shape], copied: [Shape]) -> Bool {
+  copied.size == plain.size and every i in 0..plain.size {
+    match plain[i] {
+      :line(pen, _, _) => copied[i] is :line(new_pen, _, _) and new_pen == pen
+      :group(name, inner) =>
+        copied[i] is :group(new_name, new_inner) and new_name == name and is_copy(inner, new_inner)
+      else => identical(copied[i], plain[i])
+    }
+  }
+}
+
 pub fn of_part(part: Part, times: Enlargement) -> Part {
+  claim if times == 1 { identical(result, part) }
+
+  // No tick or numeral is added or lost, and one factor enlarges them all.
+  claim if times > 1 {
+    result.shapes is [:enlarged(by_factor, shapes)]
+      and identical(by_factor, F64(times))
+      and is_copy(part.shapes, shapes)
+  }
+
   if times == 1 { return part }
   factor = F64(times)
   Part {
@@ -18,6 +39,8 @@ pub fn of_part(part: Part, times: Enlargement) -> Part {
 // Shortens lines so that, once enlarged, they stick out no further than a plain part's. The room
 // around a part doesn't grow, so they would reach a neighbor, a piece's label or the paper's edge.
 fn trimmed(shapes: [Shape], part: Part, factor: F64) -> List<Shape> {
+  claim is_copy(shapes, result)
+
   shapes.map(shape => match shape {
     :line(pen, start, end) => {
       reach = (if pen is :cut { overrun } else { foot_length }) / factor
