@@ -58,19 +58,32 @@ With it, `--copies` makes up to 200 rules. This is a class set:
     class-1.svg x30: body, slide, cursor, straps, guide
     sheets: 30, landscape
 
-And this is a meter-long rule for the wall:
+`--enlarge` draws each part up to 10 times as large, as a photocopier would, with or without
+`--paper`. The rule keeps its ticks and numerals, so it gives the same answers as the class's own.
+This is the usual rule with scales a meter long, for the wall:
 
-    $ sliderule straight -l 1000 --paper a4 -o wall
-    sliderule: parts were split to fit the paper. They'd fit whole at a --length of 251 mm
-    wall-1.svg x1: body 1/4, body 2/4
-    wall-2.svg x1: body 3/4, body 4/4
-    wall-3.svg x1: slide 1/4, slide 2/4, slide 3/4
-    wall-4.svg x1: slide 4/4, cursor, straps, guide
-    sheets: 4, landscape
+    $ sliderule straight --enlarge 4 --paper a3 -o wall
+    sliderule: parts were split to fit the paper
+    wall-1.svg x1: body 1/6
+    wall-2.svg x1: body 2/6
+    wall-3.svg x1: body 3/6
+    wall-4.svg x1: body 4/6
+    wall-5.svg x1: body 5/6
+    wall-6.svg x1: body 6/6
+    wall-7.svg x1: slide 1/3
+    wall-8.svg x1: slide 2/3
+    wall-9.svg x1: slide 3/3
+    wall-10.svg x1: cursor 1/2, cursor 2/2, straps 1/2, straps 2/2, guide
+    sheets: 10, landscape
+
+The length, the diameter and the gap are those before enlarging, and the enlarged length or diameter
+can be at most 10000 mm. The guide, the 3 mm hole for a wheel's fastener, and the lines that stick out
+around a card don't grow.
 
 A part that's too large for the page is split into pieces that overlap by 10 mm, numbered in reading
 order. Cut one through its two green join marks, and glue it on its neighbor with the marks together.
-Do that before you cut the part out, since the marks are outside it.
+Do that before you cut the part out, since the marks are outside it. If a smaller rule would fit
+whole, the warning gives its length or diameter, for the same `--enlarge`.
 
 The pages are all one way up, which is chosen to give the fewest pieces and then the fewest sheets.
 A rule that would take over 100 files is refused.
@@ -113,6 +126,10 @@ These are proved of pages. They're about sizes and places in micrometers, and no
 - Each side of a part is divided into the fewest strips that fit the room. They cover it from end to
   end, neighbors overlap by exactly 10 mm, and each is within a micrometer of an equal share.
 
+Of enlarging, it's proved that a part keeps its list of lines, circles and text, with nothing added or
+dropped, and that 1 leaves it as it was. Where the lines end, and the sizes in the SVG, are only
+tested.
+
 It's also proved that a command that's refused saves nothing.
 
 These are only tested:
@@ -140,7 +157,11 @@ These are only tested:
   is saved once, the files' names and their list, the warning of split parts, and that ink is clear
   of other parts and 5 mm from the paper's edge.
 - That the pieces, as they're drawn and joined at their marks, make the unsplit part.
-- The SVG. Three scripts check the built program's by means of their own: test/measure.py the ticks,
-  test/read.py the numerals, the constants and the layout, and test/assemble.py the pages and pieces.
+- That an enlarged card is a photocopy of the plain one, apart from its hole, and that its lines stick
+  out no further.
+- The SVG. Four scripts check the built program's by means of their own: test/measure.py the ticks,
+  test/read.py the numerals, the constants and the layout, test/assemble.py the pages and pieces, and
+  test/enlarge.py the enlarged parts.
 
-The limits on sizes, the gap and the copies are checked at run time, as the command line is read.
+The limits on sizes, the gap, the copies and `--enlarge` are checked at run time, as the command line
+is read.
