@@ -90,64 +90,66 @@ A rule that would take over 100 files is refused.
 
 ## What's proved, and what's tested
 
-These are proved of every scale, at any gap. They're about the places that the program works out for
-the values, in billionths of the scale's length. They stop at the list of ticks and the room for
-labels, so they say nothing about the drawing.
+The proofs are about the numbers that the program works out: where ticks, labels and parts go. Reading
+the command line, passing those numbers from one step to the next, and drawing them are only tested.
 
-- The stretches join end to end, and the ticks are exactly their steps, in exact decimals. No value
-  has two ticks.
-- No two ticks are closer along the scale than the gap, and a tick is either on a starting or end
-  mark or at least the gap from it. For a straight scale, that gap is the one that was asked for,
-  rounded up to a billionth of the length.
-- Each stretch's step divides it evenly and keeps the gap, and no finer step in the program's list
-  does both.
-- Each tick inside a stretch is a multiple of its step or a round number, so it can be counted.
-- The ticks reach at least as far, each way, as any round number that's on a mark or clear of both.
-  Stretches meet only at round numbers.
-- Of all the ways to break a scale that keep those rules, between the two ends that were found for
-  it, the one that's chosen has the most ticks, and then the fewest stretches. A scale goes without
-  a graduation only if there's no such way. Finding the last tick before an end that isn't a round
-  number is only tested.
-- No room along a scale is given out to two labels, and room that's free is given to the first that
-  asks. Which spots a label asks for, that a ring's two ends count as one place, and that labels are
-  drawn inside their room are only tested.
-- The search for a new spot for a ring's name finds the free room that's nearest to either end of
-  the scale, and finds none only if there is none. When the name moves is only tested.
+Proved of the ticks, on every scale and at any gap:
 
-Of the list of constants, it's proved that each printed name goes to the scales once, with the value
-that it was given, and that the list is refused for two values just if a name has two. Their order,
-and which names print alike, are only tested.
+- The stretches join end to end, and the ticks are just their steps, in exact decimals. No value has
+  two ticks.
+- No two ticks are closer along the scale than the gap. A tick is either on a starting or end mark,
+  or at least the gap from it. On a straight scale, that gap is the one you asked for, rounded up to a
+  billionth of the length.
+- Each stretch's step divides it evenly and keeps the gap, and no finer step in the program's list of
+  ones, twos and fives does both.
+- Stretches meet only at the scale's round numbers, such as 1 to 10 on C. Each tick inside a stretch
+  is a round number or a multiple of its step, so it can be counted.
+- The ticks run out to the first and last round numbers, unless those would crowd a mark. How much
+  further they run, toward an end that isn't round, is only tested.
+- Between the first tick and the last, the scale is broken in the way that keeps these rules with the
+  most ticks, and then the fewest stretches. If there's any such way, one is found.
 
-These are proved of pages. They're about sizes and places in micrometers, and not about the drawing.
+Proved of labels and constants:
 
-- If a set of parts and pieces is laid out, its pages, each taken as many times as its count, hold
-  exactly the copies that were asked for of each. Each lies within the room, at least 6 mm from the
-  others. That it's refused only for over 100 files is only tested.
-- Each side of a part is divided into the fewest strips that fit the room. They cover it from end to
-  end, neighbors overlap by exactly 10 mm, and each is within a micrometer of an equal share.
+- No two labels get the same room along a scale, and free room goes to the first that asks. Which
+  spots a label asks for, and that a ring's two ends are one place, are only tested.
+- If a ring's name has to move, the search finds the free spot nearest its mark, if there's any. When
+  it has to move is only tested.
+- The list of constants keeps each name once, with the value you gave it. It's refused if a name has
+  two values, and a plain repeat isn't. Their order, which names count as the same, and whether each
+  finds room on a scale are only tested.
 
-Of enlarging, it's proved that a part keeps its list of lines, circles and text, with nothing added or
-dropped, and that 1 leaves it as it was. Where the lines end, and the sizes in the SVG, are only
-tested.
+Proved of pages:
 
-It's also proved that a command that's refused saves nothing.
+- Printed the right number of times each, the pages hold exactly the copies you asked for of each part
+  or piece. Each lies within the page's room for parts, at least 6 mm from the others. That a rule is
+  refused only for taking over 100 files is only tested.
+- A large part's width and height are each divided into the fewest pieces that fit. The pieces cover
+  it from end to end, overlap by exactly 10 mm, and are within a micrometer of equal shares.
+
+Proved of `--enlarge`: the step that enlarges a part adds and drops no line, circle or text, and 1
+leaves the part as it was. That an enlarged rule has the plain rule's ticks, each N times as far
+along, and so gives the same answers, is only tested.
+
+It's also proved that nothing is saved until the whole rule has been worked out, so a command that's
+refused saves nothing. If saving itself fails, the pages that were already saved stay.
 
 These are only tested:
 
 - That a value's place is right, so that scales line up at their starting marks and give right
   answers, and that the lists of steps and of round numbers are complete.
-- That every scale gets a graduation if the gap is at most 2.6% of its length, and that a round
-  number is never passed over for ticks that are less round.
+- That no scale is refused for its gap if that's at most 2.6% of its length, and that a round number
+  is never passed over for ticks that are less round.
 - The gap around a circle, as a straight line between ticks.
 - Numerals, which are read back against their ticks on straight scales and rings, roomy and cramped.
 - Tick heights, which marks are dashed, the constants' values and pointers, and that a constant is
   left off, with a warning, only for want of room.
 - That every ring has its name, which moves only for a constant that it would hide, and costs no
   large numeral by moving.
-- That labels are upright and overlap nothing. Text is taken to be as tall as its capitals, so the
-  tail of a g may touch its pointer. Its widths are estimates, for Helvetica or Arial, and are
-  compared with those fonts only for the characters of numerals, scales' names and the known
-  constants.
+- That labels, as drawn, are upright and overlap nothing. Text is taken to be as tall as its
+  capitals, so the tail of a g may touch its pointer. Its widths are estimates, for Helvetica or
+  Arial, and are compared with those fonts only for the characters of numerals, scales' names and the
+  known constants.
 - That each scale has a row of its own, that the parts fit together and lie apart on the sheet, and
   that every choice of parts has one true 50 mm bar. This is geometry: no test prints or cuts
   anything.
