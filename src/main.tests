@@ -334,6 +334,18 @@ test "a class set of the usual rule is one file, to print many times" with scena
   })
 }
 
+test "a page tells a browser its paper and that it needs no margins, and a plain sheet doesn't"
+    with scenarios {
+  with_tool(() => {
+    expect run_command("straight --paper a4 -o class.svg") == CommandResult {
+      stdout: "class-1.svg x1: body, slide, cursor, straps, guide\nsheets: 1, landscape\n",
+    }
+
+    expect page("class-1.svg").contains(`<style>@page { size: 297mm 210mm; margin: 0 }</style>`)
+    expect not run_command("straight").stdout.contains("<style")
+  })
+}
+
 fn split_warning(size: Str) -> Text {
   "sliderule: parts were split to fit the paper. They'd fit whole at a {size} mm\n"
 }
