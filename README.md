@@ -34,6 +34,12 @@ printed. `sliderule straight --help` lists the options.
 Print at 100%, not "fit to page". Every sheet has one 50 mm bar to check that by. You'll need
 scissors, and glue for a straight rule or a paper fastener for a circular one.
 
+To print from a browser, use `--paper`, as below. Its pages tell the browser their size, which way up
+they are, and that they need no margins. If the bar is still wrong, check the print settings: the
+paper size has to be the one that you gave `--paper`, the scale 100% or the default, the margins none
+or the default, and the pages per sheet 1. Turn off any "fit to page" in the printer's own settings,
+or in the program that prints a saved PDF.
+
 Numerals are shortened. A small `.5` between 2 and 3 is 2.5, and `2k` is 2000. K gives only 1, 10,
 100 and 1000 in full, so its `3` after 100 is 300. Red scales run backward.
 
@@ -151,13 +157,15 @@ These are only tested:
   Arial, and are compared with those fonts only for the characters of numerals, scales' names and the
   known constants.
 - That each scale has a row of its own, that the parts fit together and lie apart on the sheet, and
-  that every choice of parts has one true 50 mm bar. This is geometry: no test prints or cuts
-  anything.
+  that every choice of parts has one true 50 mm bar. This is geometry: no test puts anything on
+  paper or cuts it.
 - That a student who follows the printed way to multiply gets the product of any two numbers from 1
   to 10.
 - On paper: the size of the room, the order of parts, which way up the pages are, that a repeated page
   is saved once, the files' names and their list, the warning of split parts, and that ink is clear
   of other parts and 5 mm from the paper's edge.
+- That a page prints as one sheet of its own size, with a true bar. test/print.py prints pages to PDF
+  from Chromium, if that's installed. No other browser is tried.
 - That the pieces, as they're drawn and joined at their marks, make the unsplit part.
 - That an enlarged card is a photocopy of the plain one, apart from its hole, and that its lines stick
   out no further.

@@ -80,7 +80,7 @@ pub fn Printout.sheet(self, number: Int) -> Sheet {
   label = guides.page_number(number, @file_count())
   parts.push(Placed { part: guides.lone_bar(), corner: Point { x: side, y } })
   parts.push(Placed { part: label, corner: Point { x: width - side - label.width, y } })
-  Sheet { width, height, parts }
+  Sheet { width, height, parts, is_page: true }
 }
 
 // Each file's name, how many of it to print, and what's on it.

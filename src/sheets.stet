@@ -5,7 +5,9 @@ const border = 5.0
 const spacing = 6.0
 
 pub data Placed { part: Part, corner: Point }
-pub data Sheet { width: F64, height: F64, parts: List<Placed> }
+
+// `is_page` says that the sheet is the size of the paper, and has its margins in it.
+pub data Sheet { width: F64, height: F64, parts: List<Placed>, is_page: Bool = false }
 
 // Sets the parts in rows that are no wider than the widest part.
 pub fn arrange(parts: [Part]) -> Sheet {

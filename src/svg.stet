@@ -18,13 +18,20 @@ pub fn of_sheet(sheet: Sheet) -> Text {
       """)
   }
 
-  document: Html = """
+  // Without this, a browser shrinks a page to fit inside its own margins, on its own paper.
+  print_setup: Text = if sheet.is_page {
+    "<style>@page \{ size: {width}mm {height}mm; margin: 0 }</style>\n"
+  } else {
+    ""
+  }
+
+  // An Html can't have a size in a style, so this is plain text. Put only numbers and XML in it.
+  """
     <svg xmlns="http://www.w3.org/2000/svg" width="{width}mm" height="{height}mm" viewBox="0 0 {width} {height}" font-family="Helvetica, Arial, Liberation Sans, sans-serif" text-anchor="middle">
-    <rect width="{width}" height="{height}" fill="#fff"/>
-    {parts}</svg>
+    {print_setup}<rect width="{width}" height="{height}" fill="#fff"/>
+    {Html.join(parts).xml()}</svg>
 
     """
-  document.xml()
 }
 
 // An id can't be used twice in a file, or have a space or a slash.
