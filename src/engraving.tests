@@ -78,7 +78,7 @@ test "numerals are shortened" {
   expect read_out(:l, 90) == "L 0 .1 .2 .3 .4 .5 .6 .7 .8 .9 1 log x"
   expect read_out(:l, 100).starts_with("L 0 .05 .1 .15 .2 ")
   expect read_out(:k, 250)
-    == "K 1 .5 2 .5 3 4 5 6 7 8 9 10 .5 2 .5 3 4 5 6 7 8 9 100 .5 2 .5 3 4 5 6 7 8 1000 x³"
+    == "K 1 .5 2 .5 3 4 5 6 7 8 9 10 15 2 25 3 4 5 6 7 8 9 100 150 2 250 3 4 5 6 7 8 1000 x³"
   expect read_out(:ll3, 250).starts_with("LL3 e 3 ")
   expect read_out(:ll3, 250).ends_with(" 1k 2k 3k 5k 10k e^x")
   expect read_out(:st, 150).starts_with("ST 0.6 0.7 0.8 0.9 1 .5 2 ")
