@@ -148,17 +148,15 @@ test "a name whose ends would leave a ring's curve is left out, and reported" {
   expect engraved_part(:c, 250, Style { min_gap: 0.5, constants: [long] }).omissions.is_empty()
 }
 
-// Reads a numeral as a student would, who has just passed a large one for `previous`.
-fn read_numeral(scale: Scale, text: Str, previous: Value) -> Value? {
+// Reads a numeral as a student would, who has just passed a large one for `previous`. She reads
+// small ones the same way on every scale.
+fn read_numeral(scale: Scale, words: Words, previous: Value) -> Value? {
+  text = words.text
   if text.strip_suffix("k") is some(thousands) { return (try Value.read(thousands)) * 1000 }
   value = try Value.read(if text.starts_with(".") { "0{text}" } else { Text(text) })
-  is_tail = text.starts_with(".") and previous >= 1
-  if scale is not :k {
-    return if is_tail { previous + value } else { value }
-  }
-
-  power = if previous >= 100 { 100 } else if previous >= 10 { 10 } else { 1 }
-  if is_tail { previous + value * power } else if value < 10 { value * power } else { value }
+  if text.starts_with(".") and previous >= 1 { return previous + value }
+  if scale is not :k or words.font is :small or value >= 10 { return value }
+  value * if previous >= 100 { 100 } else if previous >= 10 { 10 } else { 1 }
 }
 
 test "each numeral, as it's read, stands at a tick for that value" (
@@ -176,7 +174,7 @@ test "each numeral, as it's read, stands at a tick for that value" (
   for words in rising {
     expect feet.any(x => is_close(x, words.at.x))
     if words.text == "e" { continue }
-    value = read_numeral(scale, words.text, previous) else panic("it's a number")
+    value = read_numeral(scale, words, previous) else panic("it's a number")
     offset = scale.curve.offset(value) else panic("it's on the scale")
     expect is_close(words.at.x, F64(scale.place(offset)) / 1e9 * F64(length))
     if words.font is :numeral { previous = value }
@@ -199,7 +197,7 @@ fn expect_true_numerals(track: Track, scale: Scale, part: Part) {
   tips = ticks_in(shapes).map(((_, tip)) => tip)
   var previous: Value = 0
   for words in rising_numerals(track, scale, shapes) {
-    value: Value? = if words.text == "e" { none } else { read_numeral(scale, words.text, previous) }
+    value: Value? = if words.text == "e" { none } else { read_numeral(scale, words, previous) }
     offset = if value is some(number) {
       scale.curve.offset(number) else panic("{words.text} is on the scale")
     } else {
@@ -215,6 +213,11 @@ fn expect_true_numerals(track: Track, scale: Scale, part: Part) {
 
 test "on a ring or a cramped scale too, each numeral reads as its tick's value" (sample: Sample) {
   if sample.engraved() is some(part) { expect_true_numerals(sample.track(), sample.scale, part) }
+}
+
+test "on a long scale, the finer rows of small numerals read as their ticks' values too" {
+  (scale, length) = (each(Scale.all), each(Extent(500), Extent(2000), Extent(10_000)))
+  expect_true_numerals(line(length), scale, engraved_part(scale, length, Style { min_gap: 4 }))
 }
 
 test "a last tick that had no room for a large numeral isn't numbered as a tail" {

@@ -104,22 +104,22 @@ def check_numerals(scale):
     whole, power = None, 1
     numerals = scale.numerals()
     for mark in numerals:
-        text = mark.element.text
+        text, is_large = mark.element.text, mark.element.get("font-size") == "2.7"
         if text == "e":
             value = math.e
         elif text.endswith("k"):
             value = Fraction(text[:-1]) * 1000
         elif text.startswith(".") and scale.name != "L":
-            value = whole + Fraction(text) * power
-        elif scale.name == "K" and text in ("10", "100", "1000"):
+            value = whole + Fraction(text)
+        elif scale.name == "K" and is_large and text in ("10", "100", "1000"):
             value = power = int(text)
         else:
-            value = Fraction(text) * power
+            value = Fraction(text) * (power if is_large else 1)
 
         place = along(scale.name, value)
         assert scale.is_at(mark.points[0], place) and scale.is_upright(mark), (scale.name, text)
         assert any(scale.is_at(tip, place) for tip in scale.tips), (scale.name, text)
-        if mark.element.get("font-size") == "2.7":
+        if is_large:
             whole = value
     return len(numerals)
 
