@@ -1,10 +1,9 @@
 # Notes
 
 ## Open questions
-- **May what sticks out of an enlarged card keep its plain length?** The ticket enlarges "all that's
-  drawn for" a card, but keeps the spacing, the join marks and the labels. Cutting guides of 4 mm or
-  more would then break rule 11, and the feet of ticks would run over a piece's marks and label. So
-  both stop where they do on the plain rule. Only the offcuts differ from a photocopy.
+- **On K, is the large numeral that ends a row of small ones measured as it's written?** Room "goes by
+  what's now written", so the `2` that stands for 200 counts as one digit. A 125 mm rule then has its
+  150, which it would lose if that counted as three.
 
 ## Rules that must always hold
 1. Every tick stands for an exact decimal, and none is drawn twice where two stretches meet.
@@ -45,6 +44,9 @@
   if its rings would come within 5.8 mm of the center. All of that is measured before enlarging.
 - Tick heights and text sizes are the same at any length or diameter. Where numerals would crowd, the
   less round ones are left out. If K has no room for 10 or 100, that decade's digits go too.
+- Small numerals come in whole rows between two large ones, by the finest ones or fives that have room.
+  Each tick of a row, up to that large one, needs 5 mm from the one before, and 2 mm more than the width
+  of what's written at it, taken at the small size.
 - At any `--enlarge`, cutting guides stop 2 mm outside a card, and the feet of ticks at most 0.8 mm
   outside it, or outside a disc's square. The guide keeps its plain width. The fastener's hole keeps
   its 3 mm, but its line thickens and its cross grows.

@@ -40,8 +40,9 @@ paper size has to be the one that you gave `--paper`, the scale 100% or the defa
 or the default, and the pages per sheet 1. Turn off any "fit to page" in the printer's own settings,
 or in the program that prints a saved PDF.
 
-Numerals are shortened. A small `.5` between 2 and 3 is 2.5, and `2k` is 2000. K gives only 1, 10,
-100 and 1000 in full, so its `3` after 100 is 300. Red scales run backward.
+Numerals are shortened. A small `.5` between 2 and 3 is 2.5, and `2k` is 2000. Of K's large numerals,
+only 1, 10, 100 and 1000 are in full, so its `3` after 100 is 300. Its small ones above 10 are all in
+full, as in `15` and `250`. Red scales run backward.
 
 A dashed mark is the start or the end of a scale, where that isn't a round number and so has no
 numeral. Line scales up by it, but don't count it as a tick: the one that starts T is 5.71, not 6.

@@ -84,6 +84,16 @@ test "numerals are shortened" {
   expect read_out(:st, 150).starts_with("ST 0.6 0.7 0.8 0.9 1 .5 2 ")
 }
 
+test "whether K's small numerals have room goes by what's written at each tick" {
+  // Here 19 and 19.5 are 5.6 mm apart, and a numeral as wide as 19.5 needs 6 mm.
+  expect read_out(:k, 1500).contains(" 10 11 12 13 14 15 16 17 18 19 2 21 ")
+  expect read_out(:k, 1700).contains(" 10 10.5 11 11.5 ")
+
+  // Here 150 and 200 are 5.2 mm apart, which is enough for the 2 that stands for 200.
+  expect read_out(:k, 125).contains(" 100 150 2 3 ")
+  expect read_out(:k, 119).contains(" 100 2 3 ")
+}
+
 test "an inverted scale is numbered from right to left, in red" {
   expect read_out(:ci, 100) == "CI 10 9 8 7 6 5 4 .5 3 .5 2 .5 1 1/x"
   expect words_of(engraved(:ci, 100)).all(words => words.ink is :red)

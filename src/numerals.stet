@@ -72,7 +72,7 @@ pub fn add_small(scale: Scale, ticks: [Tick], large: [Int], edit labels: Labels)
   bounds = [[0], copy large, [ticks.size - 1]].join([])
   for at in 1..bounds.size {
     (low, high) = (ticks[bounds[at - 1]].value, ticks[bounds[at]].value)
-    for index in small_row(scale, ticks, bounds[at - 1], bounds[at], labels) {
+    for index in small_row(scale, ticks, large, bounds[at - 1], bounds[at], labels) {
       if large.has(index) { continue }
       text = small_text(scale.curve, ticks[index].value, low, high)
       distance = labels.distance(scale.place(ticks[index].offset))
@@ -84,8 +84,15 @@ pub fn add_small(scale: Scale, ticks: [Tick], large: [Int], edit labels: Labels)
 }
 
 // The finest row of ones or fives, from one index to another, that has a tick at each of its values
-// and room for a numeral at each tick.
-fn small_row(scale: Scale, ticks: [Tick], first: Int, last: Int, labels: Labels) -> List<Int> {
+// and room for the numeral at each tick.
+fn small_row(
+  scale: Scale,
+  ticks: [Tick],
+  large: [Int],
+  first: Int,
+  last: Int,
+  labels: Labels,
+) -> List<Int> {
   for size in stretches.ones_and_fives() {
     var row = List<Int>()
     for index in first..=last {
@@ -95,7 +102,12 @@ fn small_row(scale: Scale, ticks: [Tick], first: Int, last: Int, labels: Labels)
     var is_even_and_roomy = true
     for at in 1..row.size {
       (before, tick) = (ticks[row[at - 1]], ticks[row[at]])
-      text = small_text(scale.curve, tick.value, ticks[first].value, ticks[last].value)
+      text = if large.has(row[at]) {
+        large_text(scale.curve, tick.value)
+      } else {
+        small_text(scale.curve, tick.value, ticks[first].value, ticks[last].value)
+      }
+
       room = labels.distance(tick.offset - before.offset)
       if tick.value - before.value != size
           or room < max(least_spacing, Font.small.width_of(text) + 2.0) {
@@ -112,7 +124,7 @@ fn small_row(scale: Scale, ticks: [Tick], first: Int, last: Int, labels: Labels)
   []
 }
 
-// K has room for little more than a digit, so it gives only its powers of ten in full.
+// K has room for little more than a digit, so of its large numerals only powers of ten are in full.
 fn large_text(curve: Curve, value: Value) -> Text {
   if curve is not :cube { return short_text(curve, value) }
   power = power_of_ten(value)
@@ -130,10 +142,9 @@ fn read_after(curve: Curve, value: Value) -> Value? {
 // Between one whole number and the next, a numeral gives only the decimals. A scale's last tick may
 // be that next number itself, if it had no room for a large numeral.
 fn small_text(curve: Curve, value: Value, low: Value, high: Value) -> Text {
-  power = if curve is :cube { power_of_ten(low) } else { 1 }
-  is_between_wholes = low % Value(power) == 0 and high - low == Value(power) and low < value < high
-  if not is_between_wholes { return short_text(curve, value.div(power, :down)) }
-  scales.text_of((value - low).div(power, :down)).trim_prefix("0")
+  is_between_wholes = low % 1 == 0 and high - low == 1 and low < value < high
+  if not is_between_wholes { return short_text(curve, value) }
+  scales.text_of(value - low).trim_prefix("0")
 }
 
 // The greatest power of ten that isn't above a value of 1 or more.
