@@ -478,6 +478,38 @@ test "pages are listed with their folder as it was given, and no other file is t
   })
 }
 
+fn old_pages_warning(names: Str) -> Text {
+  "sliderule: already there, and not part of this rule: {names}\n"
+}
+
+test "old pages that come after the new ones are named in one warning, and left as they are"
+    with scenarios {
+  with_tool(() => {
+    for number in [1, 2, 4, 100] { write_file("out/rule-{number}.svg", "old") }
+    expect run_command("straight -l 233 --paper letter -o out/rule.svg") == CommandResult {
+      stdout: "out/rule-1.svg x1: body, slide, cursor, straps, guide\nsheets: 1, landscape\n",
+      stderr: old_pages_warning("out/rule-2.svg, out/rule-4.svg, out/rule-100.svg"),
+    }
+
+    expect page("out/rule-1.svg").contains(">Page 1 of 1<")
+    for number in [2, 4, 100] { expect read_file("out/rule-{number}.svg") == "old" }
+  })
+}
+
+test "a name that's only like a later page's gets no warning" with scenarios {
+  with_tool(() => {
+    others = ["rule.svg", "rule-02.svg", "rule-101.svg", "ruler-2.svg"]
+    for name in others { write_file(name, "old") }
+    write_file("rule-1.svg", "old")
+    expect run_command("straight --paper a4 -o rule.svg") == CommandResult {
+      stdout: "rule-1.svg x1: body, slide, cursor, straps, guide\nsheets: 1, landscape\n",
+    }
+
+    expect page("rule-1.svg").contains(">Page 1 of 1<")
+    for name in others { expect read_file(name) == "old" }
+  })
+}
+
 test "the warning goes by the chosen parts, and gives no size if none would fit" with scenarios {
   with_tool(() => {
     without_size: Text = "sliderule: parts were split to fit the paper\n"
