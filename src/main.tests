@@ -510,6 +510,36 @@ test "a name that's only like a later page's gets no warning" with scenarios {
   })
 }
 
+type PageNumber = Int where 0 <= it <= 102
+type Decimeters = Int where 1 <= it <= 6
+
+test "each page in the folder is either listed, or is warned of and unchanged" (
+  earlier: List<PageNumber>,
+  length: Decimeters,
+) with scenarios {
+  with_tool(() => {
+    for number in earlier { write_file("my rules/r-{number}.svg", "old") }
+    rule = "straight -l {100 * length} -g 2 -c none --top none --bottom D --slide C -p slide"
+    result = run_command("{rule} --paper 100x100 --copies 2 -o './my rules/r'")
+    expect result.exit_code == 0
+
+    var strays = List<Text>()
+    for number in 0..=102 {
+      name = "./my rules/r-{number}.svg"
+      if result.stdout.contains("{name} x") {
+        expect page("my rules/r-{number}.svg").contains(">Page {number} of")
+      } else {
+        expect (read_file("my rules/r-{number}.svg") == "old") == earlier.has(number)
+        if earlier.has(number) and 1 <= number <= 100 { strays.push(name) }
+      }
+    }
+
+    expect result.stderr
+      == split_warning("--length of 54")
+        + if strays.is_empty() { "" } else { old_pages_warning(strays.join(", ")) }
+  })
+}
+
 test "the warning goes by the chosen parts, and gives no size if none would fit" with scenarios {
   with_tool(() => {
     without_size: Text = "sliderule: parts were split to fit the paper\n"
