@@ -24,6 +24,7 @@
     or moved.
 13. An enlarged rule has just the ticks and numerals of the plain one, each N times as far along.
     `--enlarge 1` changes nothing.
+14. The command changes no file but those that it saves.
 
 ## Other rules
 - A stretch begins and ends at round numbers, or at the last tick before an end that isn't one. Of
@@ -86,6 +87,8 @@
   is one to ask for with the same `--enlarge`. It goes by the parts' sizes, either way up, and by the
   room that a wheel's rings need, so a rule that small may still be refused for its gap or numerals.
 - A paper's name may be in either case. Only a final `.svg`, in lower case, is dropped from `-o`, so
-  `-o rule.v2` writes rule.v2-1.svg. With `--paper`, an `-o` that ends in a slash, or whose last name
-  is `.` or `..`, is refused.
-- If a page can't be saved, those before it stay. Files from an earlier run with more pages stay too.
+  `-o rule.v2` writes rule.v2-1.svg. `-o .svg` keeps its whole name. With `--paper`, an `-o` that ends
+  in a slash, or whose last name is `.` or `..`, is refused.
+- If a page can't be saved, those before it stay, and later pages' names aren't looked up.
+- A folder or a link, even a broken one, takes a later page's name just as a file does. The warning of
+  those names comes after the others, and escapes line breaks and bytes that aren't text.

@@ -95,6 +95,9 @@ whole, the warning gives its length or diameter, for the same `--enlarge`.
 The pages are all one way up, which is chosen to give the fewest pieces and then the fewest sheets.
 A rule that would take over 100 files is refused.
 
+An earlier rule of the same name may have had more pages. If anything has the name of a later page, up
+to page 100, a warning names it as not part of this rule. It's left as it is, so don't print it.
+
 ## What's proved, and what's tested
 
 The proofs are about the numbers that the program works out: where ticks, labels and parts go. Reading
@@ -139,7 +142,9 @@ leaves the part as it was. That an enlarged rule has the plain rule's ticks, eac
 along, and so gives the same answers, is only tested.
 
 It's also proved that nothing is saved until the whole rule has been worked out, so a command that's
-refused saves nothing. If saving itself fails, the pages that were already saved stay.
+refused saves nothing. If saving itself fails, the pages that were already saved stay. And all
+that the command does with files is to save them and to look whether a name is taken. Which names
+those are is only tested.
 
 These are only tested:
 
@@ -163,8 +168,8 @@ These are only tested:
 - That a student who follows the printed way to multiply gets the product of any two numbers from 1
   to 10.
 - On paper: the size of the room, the order of parts, which way up the pages are, that a repeated page
-  is saved once, the files' names and their list, the warning of split parts, and that ink is clear
-  of other parts and 5 mm from the paper's edge.
+  is saved once, the files' names and their list, the warnings of split parts and of old pages, and
+  that ink is clear of other parts and 5 mm from the paper's edge.
 - That a page prints as one sheet of its own size, with a true bar. test/print.py prints pages to PDF
   from Chromium, if that's installed. No other browser is tried.
 - That the pieces, as they're drawn and joined at their marks, make the unsplit part.

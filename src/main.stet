@@ -8,7 +8,7 @@ import ./engraving { Style }
 import ./enlargements { Enlargement }
 import ./guides
 import ./listings
-import ./pages { Copies }
+import ./pages { Copies, max_files }
 import ./papers { Paper }
 import ./printouts { Kit, Printout }
 import ./refusals { Refusal }
@@ -178,17 +178,38 @@ fn deliver(content: Content, out: Path?) {
     :text(text) => io.save_or_print(out, add => add(text))
     :pages(printout, stem) => {
       for number in 1..=printout.file_count() {
-        io.save("{stem}-{number}.svg", svg.of_sheet(printout.sheet(number)))
+        io.save(page_path(stem, number), svg.of_sheet(printout.sheet(number)))
       }
 
-      io.with_stdout(add => add(printout.listing(number => "{stem}-{number}.svg")))
+      warn_of_later_pages(stem, printout.file_count())
+      io.with_stdout(add => add(printout.listing(number => page_name(stem, number))))
     }
   }
 }
 
+fn page_path(stem: Setting, number: Int) -> Path { "{stem}-{number}.svg" }
+
+// The path as the user is shown it.
+fn page_name(stem: Setting, number: Int) -> Text { "{stem}-{number}.svg" }
+
+// An earlier rule may have had more pages. A name that can't be looked up counts as free.
+fn warn_of_later_pages(stem: Setting, last_saved: Int) {
+  var taken = List<Text>()
+  for number in last_saved + 1..=max_files {
+    is_taken = io.exists(page_path(stem, number)) catch _ { false }
+    if is_taken { taken.push(page_name(stem, number)) }
+  }
+
+  if not taken.is_empty() {
+    warn("already there, and not part of this rule: {taken.join(", ")}")
+  }
+}
+
+fn warn(warning: Str) { Log.line("sliderule: {system.unquoted_line(warning)}") }
+
 fn main() -> u8 {
   // The limits can't name the files beside --out, so they allow any. This narrows that.
-  claim never uses files except [io.save, io.save_or_print]
+  claim never uses files except [io.save, io.save_or_print, io.exists]
 
   // Nothing is saved for a command that's refused.
   claim before io.save(_, _) { output_of returned _ }
@@ -199,7 +220,7 @@ fn main() -> u8 {
     return io.report(2, "sliderule: {system.unquoted_line(refusal.message())}")
   }
 
-  for warning in output.warnings { Log.line("sliderule: {system.unquoted_line(warning)}") }
+  for warning in output.warnings { warn(warning) }
   deliver(output.content, options.out?.path()) catch e { return io.report(1, "sliderule: {e}") }
   0
 }

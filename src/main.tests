@@ -518,6 +518,7 @@ test "each page in the folder is either listed, or is warned of and unchanged" (
   length: Decimeters,
 ) with scenarios {
   with_tool(() => {
+    write_file("my rules/notes.txt", "so that the folder is there")
     for number in earlier { write_file("my rules/r-{number}.svg", "old") }
     rule = "straight -l {100 * length} -g 2 -c none --top none --bottom D --slide C -p slide"
     result = run_command("{rule} --paper 100x100 --copies 2 -o './my rules/r'")
@@ -543,7 +544,7 @@ test "each page in the folder is either listed, or is warned of and unchanged" (
 test "the warning goes by the chosen parts, and gives no size if none would fit" with scenarios {
   with_tool(() => {
     without_size: Text = "sliderule: parts were split to fit the paper\n"
-    for (arguments, warning) in [
+    for case, (arguments, warning) in [
       ("circular -d 300 -p dial --paper a4", split_warning("--diameter of 239")),
       ("circular -d 526.001 -p cursor --paper a4", split_warning("--diameter of 526")),
       ("circular -d 526 -p cursor -p guide --paper a4", ""),
@@ -558,7 +559,7 @@ test "the warning goes by the chosen parts, and gives no size if none would fit"
       ("circular --dial C,S --paper 102x200", split_warning("--diameter of 86")),
       ("circular --dial C,S --paper 101.9x200", without_size),
     ] {
-      result = run_command("{arguments} -g 2 -o rule")
+      result = run_command("{arguments} -g 2 -o rule{case}")
       expect result.exit_code == 0 and result.stderr == warning
       expect result.stdout.contains(" 1/") == (warning != "")
     }
@@ -653,9 +654,9 @@ test "the warning gives the size to ask for with the same --enlarge" with scenar
     expect page("two-2.svg").contains(`<rect x="0" y="-2" width="127" height="244"/>`)
     expect run_command("circular -d 97 {wheel}").stderr == ""
 
-    rule = "--enlarge 2 -c none --paper a4 -o two.svg"
-    expect run_command("straight -l 111 {rule}").stderr == split_warning("--length of 110")
-    expect run_command("straight -l 110 {rule}").stderr == ""
+    rule = "--enlarge 2 -c none --paper a4"
+    expect run_command("straight -l 111 {rule} -o split").stderr == split_warning("--length of 110")
+    expect run_command("straight -l 110 {rule} -o whole").stderr == ""
   })
 }
 

@@ -3,7 +3,7 @@ import ./papers { Area }
 import ./refusals { Refusal }
 
 const spacing = 6_000
-const max_files = 100
+pub const max_files = 100
 
 pub type Copies = Int where 1 <= it <= 200, "has to be from 1 to 200"
 
