@@ -660,6 +660,18 @@ test "the warning gives the size to ask for with the same --enlarge" with scenar
   })
 }
 
+test "the warning gives no size if the rule would be refused at the one that fits" with scenarios {
+  with_tool(() => {
+    rule = "straight -g 1 --enlarge 6 -p slide --paper a3 -o s"
+    expect refusal_of("{rule} -l 16").contains("the S scale is too short for that gap")
+    expect run_command(rule) == CommandResult {
+      stdout: List.filled_by(7, i => "s-{i + 1}.svg x1: slide {i + 1}/7\n").join("")
+        + "sheets: 7, portrait\n",
+      stderr: "sliderule: parts were split to fit the paper\n",
+    }
+  })
+}
+
 test "enlarging doesn't save a rule from a refusal, or a constant from being left off"
     with scenarios {
   with_tool(() => {
