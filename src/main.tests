@@ -672,6 +672,35 @@ test "the warning gives no size if the rule would be refused at the one that fit
   })
 }
 
+type Times = Int where 1 <= it <= 4
+type Gap = Int where 1 <= it <= 6
+type PaperEdge = Int where 100 <= it <= 200
+type PartChoice = Int where 0 <= it <= 3
+
+test "a size that the warning suggests is accepted, and the chosen parts then fit whole" (
+  is_round: Bool,
+  scales: (Scale, Scale),
+  gap: Gap,
+  times: Times,
+  choice: PartChoice,
+  edges: (PaperEdge, PaperEdge),
+) with scenarios {
+  with_tool(() => {
+    (shape, parts) = if is_round {
+      ("circular -d 150 --base {scales.0} --dial {scales.1}", ["base", "dial", "cursor"])
+    } else {
+      ("straight --top none --bottom {scales.0} --slide {scales.1}", ["body", "slide", "cursor"])
+    }
+
+    part: Text = if choice < parts.size { "-p {parts[choice]}" } else { "" }
+    rule = "{shape} -g {gap} -c none --enlarge {times} {part} --paper {edges.0}x{edges.1}"
+    advice = run_command("{rule} -o split").stderr.cut_text("whole at a ").1 else return
+    [option, "of", size, "mm"] = advice.words().list() else panic("it's an option and a size")
+    result = run_command("{rule} {option} {size} -o whole")
+    expect result.exit_code == 0 and result.stderr == "" and not result.stdout.contains(" 1/")
+  })
+}
+
 test "enlarging doesn't save a rule from a refusal, or a constant from being left off"
     with scenarios {
   with_tool(() => {
