@@ -25,6 +25,7 @@
 13. An enlarged rule has just the ticks and numerals of the plain one, each N times as far along.
     `--enlarge 1` changes nothing.
 14. The command changes no file but those that it saves.
+15. A size that the warning suggests is accepted, and the chosen parts then fit whole.
 
 ## Other rules
 - A stretch begins and ends at round numbers, or at the last tick before an end that isn't one. Of
@@ -84,8 +85,9 @@
   Join marks are green, and start 1 mm outside a piece, beyond the feet of any ticks. Its label is
   centered below it.
 - If a chosen part is split, the guide begins with how to join pieces. The warning's length or diameter
-  is one to ask for with the same `--enlarge`. It goes by the parts' sizes, either way up, and by the
-  room that a wheel's rings need, so a rule that small may still be refused for its gap or numerals.
+  is one to ask for with the same `--enlarge`. It's the largest in whole millimeters at which the
+  chosen parts fit, either way up. If the command would be refused at that size, even for a part that
+  wasn't chosen, the warning gives none. A size at which a constant is left off is still given.
 - A paper's name may be in either case. Only a final `.svg`, in lower case, is dropped from `-o`, so
   `-o rule.v2` writes rule.v2-1.svg. `-o .svg` keeps its whole name. With `--paper`, an `-o` that ends
   in a slash, or whose last name is `.` or `..`, is refused.

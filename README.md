@@ -90,7 +90,8 @@ around a card don't grow.
 A part that's too large for the page is split into pieces that overlap by 10 mm, numbered in reading
 order. Cut one through its two green join marks, and glue it on its neighbor with the marks together.
 Do that before you cut the part out, since the marks are outside it. If a smaller rule would fit
-whole, the warning gives its length or diameter, for the same `--enlarge`.
+whole, the warning gives its length or diameter, for the same `--enlarge`. It gives none if the rule
+would be refused at that size.
 
 The pages are all one way up, which is chosen to give the fewest pieces and then the fewest sheets.
 A rule that would take over 100 files is refused.
@@ -170,6 +171,8 @@ These are only tested:
 - On paper: the size of the room, the order of parts, which way up the pages are, that a repeated page
   is saved once, the files' names and their list, the warnings of split parts and of old pages, and
   that ink is clear of other parts and 5 mm from the paper's edge.
+- That a size in the warning is accepted, and the parts then fit whole. The rule is also made at that
+  size, as a check, each time that one is suggested.
 - That a page prints as one sheet of its own size, with a true bar. test/print.py prints pages to PDF
   from Chromium, if that's installed. No other browser is tried.
 - That the pieces, as they're drawn and joined at their marks, make the unsplit part.

@@ -148,7 +148,7 @@ fn picture_of(rule: Rule, names: [Text], on_paper: PrintJob?) -> Output {
   }
 
   printout = Printout(Kit(parts, rule.guide()), job.paper, job.copies)
-  if rule.split_warning(names, job.paper) is some(warning) { warnings.push(warning) }
+  if rule.split_warning(names, job.paper, job.copies) is some(warning) { warnings.push(warning) }
   Output { content: :pages(printout, job.stem), warnings }
 }
 

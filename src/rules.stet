@@ -2,8 +2,9 @@
 import ./circular
 import ./drawings { Part }
 import ./guides { Guide }
+import ./pages { Copies }
 import ./papers { Paper }
-import ./printouts
+import ./printouts { Kit, Printout }
 import ./refusals { Refusal }
 import ./sizes { Extent, Mm }
 import ./straight
@@ -33,32 +34,42 @@ pub fn Rule.guide(self) -> Guide {
 }
 
 // Returns none if the chosen parts needn't be split.
-pub fn Rule.split_warning(self, names: [Text], paper: Paper) -> Text? {
+pub fn Rule.split_warning(self, names: [Text], paper: Paper, copies: Copies) -> Text? {
   (option, extent) = match self {
     :straight(rule) => ("--length", rule.length)
     :circular(rule) => ("--diameter", rule.diameter)
   }
 
-  if @would_fit(extent, names, paper) { return none }
+  if @would_fit(names, paper) { return none }
   warning = "parts were split to fit the paper"
   for smaller in reverse 1..=extent.to_int(:floor) {
-    if @would_fit(Mm(smaller), names, paper) {
-      return "{warning}. They'd fit whole at a {option} of {smaller} mm"
-    }
+    resized = @resized(Mm(smaller))
+    if not resized.would_fit(names, paper) { continue }
+
+    // The rule is really made at that size, so that no reason to refuse it is missed.
+    _ = Printout(Kit(resized.parts(names), resized.guide()), paper, copies) catch _ { break }
+    return "{warning}. They'd fit whole at a {option} of {smaller} mm"
   }
 
   warning
 }
 
-// Says whether the chosen parts would fit whole, if the rule had that length or diameter. A wheel
-// that's too small for its rings has no parts to fit.
-fn Rule.would_fit(self, extent: Extent, names: [Text], paper: Paper) -> Bool {
+// The same rule with another length or diameter.
+fn Rule.resized(self, extent: Extent) -> Rule {
+  match self {
+    :straight(rule) => :straight(straight.Rule { ..rule, length: extent })
+    :circular(rule) => :circular(circular.Rule { ..rule, diameter: extent })
+  }
+}
+
+// Says whether the chosen parts would fit whole. A wheel that's too small for its rings has no
+// parts to fit.
+fn Rule.would_fit(self, names: [Text], paper: Paper) -> Bool {
   blanks = match self {
-    :straight(rule) => straight.Rule { ..rule, length: extent }.blanks()
+    :straight(rule) => rule.blanks()
     :circular(rule) => {
-      resized = circular.Rule { ..rule, diameter: extent }
-      if not resized.has_room_for_rings() { return false }
-      resized.blanks()
+      if not rule.has_room_for_rings() { return false }
+      rule.blanks()
     }
   }
 
