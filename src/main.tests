@@ -139,6 +139,38 @@ test "a rule is still made if a constant has no room, with a warning" with scena
   })
 }
 
+test "of two close constants, the later is left off where its name would be out of order"
+    with scenarios {
+  with_tool(() => {
+    expect run_command("straight -l 303 -c c=2.84,g=2.86 -o close.svg") == CommandResult {
+      stderr: """
+        sliderule: there's no room for g on the A scale
+        sliderule: there's no room for g on the B scale
+
+        """,
+    }
+
+    sheet = read_file("close.svg") else panic("it was saved")
+    expect ["A", "B", "C", "CI", "D"].map(scale => names_on(sheet, scale))
+      == ["c", "c", "c g", "g c", "c g"]
+
+    expect run_command("straight -l 303 -c g=2.86,c=2.84 -o close.svg") == CommandResult {}
+    reordered = read_file("close.svg") else panic("it was saved")
+    expect ["A", "B", "C", "CI", "D"].map(scale => names_on(reordered, scale))
+      == ["c g", "c g", "c g", "g c", "c g"]
+  })
+}
+
+// The names of a straight scale's constants, from left to right.
+fn names_on(sheet: Str, scale: Str) -> Text {
+  drawn_after(sheet, "<g class=\"scale {scale}\"", "</g>")
+    .lines()
+    .filter(line => line.contains(`fill="#1545b0"`))
+    .sorted_by(line => line.split('"').get(1)?.to_float() else panic("x comes first"))
+    .filter_map(line => line.trim_suffix("</text>").cut('>').1)
+    .join(" ")
+}
+
 test "the help's own constant is on all four of the usual wheel's rings that carry constants"
     with scenarios {
   with_tool(() => {
