@@ -161,6 +161,16 @@ test "of two close constants, the later is left off where its name would be out 
   })
 }
 
+test "two constants on either side of a wheel's starting mark don't stop it being saved"
+    with scenarios {
+  with_tool(() => {
+    result = run_command("circular -c a=10.03,b=9.99 -o top.svg")
+    expect result.exit_code == 0 and result.stdout == ""
+    wheel = read_file("top.svg") else panic("it was saved")
+    expect wheel.count(">a<") == 4 and wheel.count(">b<") + result.stderr.count("for b on") == 4
+  })
+}
+
 // The names of a straight scale's constants, from left to right.
 fn names_on(sheet: Str, scale: Str) -> Text {
   drawn_after(sheet, "<g class=\"scale {scale}\"", "</g>")
