@@ -26,6 +26,7 @@
     `--enlarge 1` changes nothing.
 14. The command changes no file but those that it saves.
 15. A size that the warning suggests is accepted, and the chosen parts then fit whole.
+16. No two constants' pointers cross.
 
 ## Other rules
 - A stretch begins and ends at round numbers, or at the last tick before an end that isn't one. Of
@@ -56,8 +57,10 @@
   if that end has one.
 - Constants go on C, D, CI, DI, A and B. One that's off the scale is moved onto it by tens, or on A
   and B by hundreds. Its pointer isn't a tick, and needn't keep the gap. If its name has no room
-  within 2.5 mm, it's left off that scale, with a warning. If a rule has two of one scale, each that
-  lacks the constant gets a warning, which doesn't say which it is.
+  within 2.5 mm, it's left off that scale, with a warning. A spot that's out of order with a name that's
+  already there has no room, even across a ring's starting mark. Two at the very same place may stand
+  either way round. If a rule has two of one scale, each that lacks the constant gets a warning, which
+  doesn't say which it is.
 - Constants' names are compared as they're printed, so `radian` is R, case counts, and a run of spaces
   is one space. Values are compared as numbers, so 9.81 and 98.1 are two. Like any other bad
   `--constants`, a name with two values is refused by the listings too.

@@ -51,6 +51,9 @@ A constant that's listed twice counts once, at its first place, and one printed 
 is refused. A repeated option, such as `-c` or `--top`, keeps only its last value, so put all your
 constants in one list. Only `--part` adds up.
 
+Constants' names stand in the order of their pointers. They get room in the order of your list, and
+one that finds none is left off that scale, with a warning. Listing it earlier may help.
+
 A ring's name stands just before its starting mark, and moves aside if it would hide a constant.
 
 The exit code is 2 if the rule can't be made as asked, and 1 if it can't be saved.
@@ -126,6 +129,9 @@ Proved of labels and constants:
   spots a label asks for, and that a ring's two ends are one place, are only tested.
 - If a ring's name has to move, the search finds the free spot nearest its mark, if there's any. When
   it has to move is only tested.
+- Of the constants that a scale records as placed, no two have their names in the opposite order to
+  their places, even across a ring's starting mark. That they're drawn as recorded, so that no
+  pointers cross on the card, is only tested.
 - The list of constants keeps each name once, with the value you gave it. It's refused if a name has
   two values, and a plain repeat isn't. Their order, which names count as the same, and whether each
   finds room on a scale are only tested.

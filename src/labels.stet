@@ -1,7 +1,8 @@
 // Sets text along a scale, wherever there's still room for it.
 import ./drawings { Font, Ink, Shape, Words }
 import ./lanes { Lane, Span }
-import ./scales { Offset }
+import ./pointers { Pointer, Pointers }
+import ./scales { Offset, full_length }
 import ./tracks { Track }
 
 // The clear space on each side of a label.
@@ -23,6 +24,7 @@ pub type Labels {
   track: Track,
   lane: Lane,
   ring_name: RingName? = none,
+  pointers: Pointers = Pointers.new(),
   pub readonly shapes: List<Shape>,
 }
 
@@ -62,18 +64,31 @@ pub fn Labels.add_constants(edit self, wanted: [(Text, Offset)]) -> List<F64?> {
   retried
 }
 
-// Sets a constant's name as near to its place as there's room, and returns where that was.
+// Sets a constant's name as near to its place as there's room, and returns where that was. A spot
+// that's out of order with another constant's name has no room.
 fn Labels.add_near(edit self, text: Str, place: Offset, may_move_name: Bool) -> F64? {
   distance = @distance(place)
   for tenths in 0..=max_shift_tenths {
     for sign in [1.0, -1.0] {
-      shifted = @track.on_lane(distance + sign * F64(tenths) / 10.0) else continue
+      spot = distance + sign * F64(tenths) / 10.0
+      shifted = @track.on_lane(spot) else continue
+      pointer = Pointer { place, name: @billionths(spot) }
+      if not @pointers.has_room_for(pointer) { continue }
       if may_move_name { @move_name_for(text, :constant, shifted) }
-      if @add(text, :constant, :blue, shifted) { return shifted }
+      if @add(text, :constant, :blue, shifted) {
+        @pointers.add(pointer)
+        return shifted
+      }
     }
   }
 
   none
+}
+
+// A distance along the labels, as a share of the scale's length.
+fn Labels.billionths(self, distance: F64) -> Int {
+  share = distance / @track.lane_length()
+  (share * F64(full_length)).round().to_int() else panic("a scale has a length")
 }
 
 // Moves a ring's name to another spot, if there is one and nothing else keeps the text from here.

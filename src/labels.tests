@@ -62,8 +62,21 @@ fn Crowd.boxes(self, row: [Words], font: Font) -> List<Box> {
   })
 }
 
-fn Crowd.between(self, a: F64, b: F64) -> F64 {
-  (a - b - ((a - b) / @length()).round() * @length()).abs()
+// How far the first is clockwise from the second, the shorter way around.
+fn Crowd.ahead(self, a: F64, b: F64) -> F64 { a - b - ((a - b) / @length()).round() * @length() }
+
+fn Crowd.between(self, a: F64, b: F64) -> F64 { @ahead(a, b).abs() }
+
+// Says whether a spot for the next constant is in order with the names of those before it, of which
+// some may have been left off.
+fn Crowd.is_in_order(self, spot: Box, earlier: [Box?]) -> Bool {
+  for i, name in earlier {
+    other = name else continue
+    pointers_apart = F64(@wishes[earlier.size].0 - @wishes[i].0)
+    if pointers_apart * (@ahead(spot.at, 0.0) - @ahead(other.at, 0.0)) < 0.0 { return false }
+  }
+
+  true
 }
 
 // Two labels keep 0.6 mm apart, but their ends are rounded to micrometers.
@@ -89,12 +102,13 @@ fn Crowd.nearest_for_name(self, taken: [Box]) -> F64? {
 // Gives each constant in turn its best free spot, and returns all that's then taken. It's none if
 // one has no spot, or if rounding could decide which it gets.
 fn Crowd.with_every_constant(self, fixed: [Box]) -> List<Box>? {
-  var taken = copy fixed
+  var taken = copy fixed, earlier = List<Box?>()
   for i in 0..@wishes.size {
-    spots = @spots_for(i)
+    spots = @spots_for(i).filter(spot => @is_in_order(spot, earlier))
     spot = try spots.first_where(spot => @is_free(spot, taken, barely_apart))
     if not @is_free(spot, taken) { return none }
     taken.push(spot)
+    earlier.push(spot)
   }
 
   taken
@@ -110,12 +124,18 @@ fn expect_fair_shares(crowd: Crowd) {
   expect row.filter(words => words.font is :numeral)
     == plain.filter(words => words.font is :numeral)
 
-  // A constant is missing only if each spot for it is taken, or would leave the name with none.
+  // A constant is missing only if each spot for it is taken, is out of order, or would leave the
+  // name with none.
+  shown: List<Box?> = List.filled_by(crowd.wishes.size, i => {
+    crowd.boxes(row.filter(words => words.text == crowd.name_of(i)), :constant).first()
+  })
+
   for i in 0..crowd.wishes.size {
-    if row.any(words => words.text == crowd.name_of(i)) { continue }
+    if shown[i] is not none { continue }
     if not crowd.track().holds(crowd.name_of(i), :constant) { continue }
     for spot in crowd.spots_for(i) {
       expect not crowd.is_free(spot, large + marked)
+        or not crowd.is_in_order(spot, shown[..i])
         or crowd.nearest_for_name(large + marked + [spot]) is none
     }
   }

@@ -167,7 +167,9 @@ test "two constants on either side of a wheel's starting mark don't stop it bein
     result = run_command("circular -c a=10.03,b=9.99 -o top.svg")
     expect result.exit_code == 0 and result.stdout == ""
     wheel = read_file("top.svg") else panic("it was saved")
-    expect wheel.count(">a<") == 4 and wheel.count(">b<") + result.stderr.count("for b on") == 4
+    for name in ["a", "b"] {
+      expect wheel.count(">{name}<") == 3 and result.stderr.contains("for {name} on the A scale")
+    }
   })
 }
 
