@@ -68,15 +68,16 @@ pub fn Labels.add_constants(edit self, wanted: [(Text, Offset)]) -> List<F64?> {
 // that's out of order with another constant's name has no room.
 fn Labels.add_near(edit self, text: Str, place: Offset, may_move_name: Bool) -> F64? {
   distance = @distance(place)
+  (first, last) = @pointers.room_at(place)
   for tenths in 0..=max_shift_tenths {
     for sign in [1.0, -1.0] {
       spot = distance + sign * F64(tenths) / 10.0
       shifted = @track.on_lane(spot) else continue
-      pointer = Pointer { place, name: @billionths(spot) }
-      if not @pointers.has_room_for(pointer) { continue }
+      name = @billionths(spot)
+      if name < first or name > last { continue }
       if may_move_name { @move_name_for(text, :constant, shifted) }
       if @add(text, :constant, :blue, shifted) {
-        @pointers.add(pointer)
+        @pointers.add(Pointer { place, name })
         return shifted
       }
     }

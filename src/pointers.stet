@@ -23,24 +23,54 @@ pub type Pointers { placed: List<Pointer> }
 
 pub fn Pointers.new() -> Pointers { Pointers { placed: [] } }
 
-// Says whether one more pointer would cross none of these.
-pub fn Pointers.has_room_for(self, pointer: Pointer) -> Bool {
-  @placed.all(other => keep_order(pointer, other))
+// The first and last spots where the name for one more place would cross none of these pointers.
+pub fn Pointers.room_at(self, place: Offset) -> (Int, Int) {
+  claim every name: Int {
+    (result.0 <= name <= result.1)
+      == every other in @placed { are_in_order(Pointer { place, name }, other) }
+  }
+
+  var first = Int.min_value(), last = Int.max_value()
+  for other in @placed {
+    (before, after) = other.room_at(place)
+    first = max(first, before)
+    last = min(last, after)
+  }
+
+  (first, last)
+}
+
+// Going around a ring, a pointer comes both before another place and after it. This gives its name
+// on the nearest lap each way.
+fn Pointer.room_at(self, place: Offset) -> (Int, Int) {
+  claim every name: Int {
+    (result.0 <= name <= result.1) == are_in_order(Pointer { place, name }, self)
+  }
+
+  apart = place - @place
+  (back, ahead) = (apart.ceil_div(full_length) - 1, apart.floor_div(full_length) + 1)
+  prove every name: Int {
+    if name < @name + back * full_length { cross(Pointer { place, name }, self, back) }
+  }
+
+  prove every name: Int {
+    if name > @name + ahead * full_length { cross(Pointer { place, name }, self, ahead) }
+  }
+
+  (@name + back * full_length, @name + ahead * full_length)
 }
 
 pub fn Pointers.add(edit self, pointer: Pointer) {
-  proved require @has_room_for(pointer)
+  proved require every other in @placed { are_in_order(pointer, other) }
   claim @placed == old @placed + [pointer]
 
+  prove every other in @placed { are_in_order(other, pointer) } by { either_way(pointer, other) }
   @placed.push(pointer)
 }
 
-// Two pointers meet wherever the distance between them passes through a whole number of laps.
-fn keep_order(a: Pointer, b: Pointer) -> Bool {
-  claim result == are_in_order(a, b)
+proof fn either_way(a: Pointer, b: Pointer) {
+  require are_in_order(a, b)
+  claim are_in_order(b, a)
 
-  (places_apart, names_apart) = (a.place - b.place, a.name - b.name)
-  next_lap = min(places_apart, names_apart).floor_div(full_length) + 1
-  prove if next_lap * full_length < max(places_apart, names_apart) { cross(a, b, next_lap) }
-  max(places_apart, names_apart) <= next_lap * full_length
+  prove every laps: Int { not cross(b, a, laps) } by { prove not cross(a, b, -laps) }
 }
