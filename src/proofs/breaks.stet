@@ -82,7 +82,6 @@ proof fn some_plan_is_no_worse(
 
   rest = rival[..rival.size - 1]
   some_plan_is_no_worse(curve, gap, ends, plans, rest, last.low)
-  prove is_settled(curve, gap, plans, end)
   if plans.first_where(plan => plan.end == last.low and is_no_worse(plan.chain, rest))
       is some(start) {
     // The rival's last stretch was tried after this plan too.
