@@ -94,6 +94,12 @@ test "whether K's small numerals have room goes by what's written at each tick" 
   expect read_out(:k, 119).contains(" 100 2 3 ")
 }
 
+test "a small numeral needs room only for its shortened form" {
+  // Here 1.95 and 1.9 are 5.6 mm apart, which is enough for .95, but not for 1.95.
+  expect read_out(:c, 500)
+    .starts_with("C 1 .05 .1 .15 .2 .25 .3 .35 .4 .45 .5 .55 .6 .65 .7 .75 .8 .85 .9 .95 2 ")
+}
+
 test "an inverted scale is numbered from right to left, in red" {
   expect read_out(:ci, 100) == "CI 10 9 8 7 6 5 4 .5 3 .5 2 .5 1 1/x"
   expect words_of(engraved(:ci, 100)).all(words => words.ink is :red)

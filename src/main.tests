@@ -36,6 +36,46 @@ test "ticks measures from the starting mark, which is the high end of an inverte
   })
 }
 
+test "a listing has a row for each tick or stretch, by rising value" with scenarios {
+  with_tool(() => {
+    ticks = run_command("ticks CI -l 100 -g 4")
+    expect ticks.exit_code == 0 and ticks.stdout == """
+      value       mm
+      1           100.000
+      1.2         92.082
+      1.4         85.387
+      1.6         79.588
+      1.8         74.473
+      2           69.897
+      2.5         60.206
+      3           52.288
+      3.5         45.593
+      4           39.794
+      4.5         34.679
+      5           30.103
+      6           22.185
+      7           15.490
+      8           9.691
+      9           4.576
+      10          0.000
+
+      """
+
+    stretches = run_command("stretches S")
+    expect stretches.exit_code == 0 and stretches.stdout == """
+      from        to          step        divisions
+      5.8         10          0.05        84
+      10          20          0.1         100
+      20          30          0.2         50
+      30          60          0.5         60
+      60          70          1           10
+      70          80          2           5
+      80          90          10          1
+
+      """
+  })
+}
+
 // What the command says when it refuses a command line.
 fn refusal_of(arguments: Str) -> Text {
   result = run_command(arguments)
@@ -116,6 +156,16 @@ test "each option puts its scales on its own part, in the order given" with scen
     expect scales_drawn("{straight} -p slide") == "B C"
     expect scales_drawn("circular --base K,D --dial C,S -p base") == "D K"
     expect scales_drawn("circular --base K,D --dial C,S -p dial") == "C S"
+  })
+}
+
+test "a 500 mm C scale is numbered by .05 from 1 to 2" with scenarios {
+  with_tool(() => {
+    expect run_command("straight -l 500 --slide C -p slide -o long.svg") == CommandResult {}
+
+    // Small numerals are drawn last, after the constants.
+    expect prose_in(read_file("long.svg") else panic("it was saved"))
+      .contains(" π e .05 .1 .15 .2 .25 .3 .35 .4 .45 .5 .55 .6 .65 .7 .75 .8 .85 .9 .95 .1 .2 ")
   })
 }
 
@@ -488,6 +538,50 @@ test "spare slides that fill the room exactly aren't split" with scenarios {
   })
 }
 
+test "a class set of guides has one bar to a page, and nothing about joining" with scenarios {
+  with_tool(() => {
+    full_page = List.filled(14, "guide").join(", ")
+    expect run_command("circular -p guide --paper a4 --copies 30 -o guides.svg") == CommandResult {
+      stdout: "guides-1.svg x2: {full_page}\nguides-2.svg x1: guide, guide\nsheets: 3, portrait\n",
+    }
+
+    expect not (page("guides-1.svg") + page("guides-2.svg")).contains("First join")
+  })
+}
+
+test "the guide comes after a split part that's chosen with it, and says how to join it"
+    with scenarios {
+  with_tool(() => {
+    expect run_command("straight -p guide -p slide --paper letter -o spare.svg") == CommandResult {
+      stdout: "spare-1.svg x1: slide 1/2, slide 2/2, guide\nsheets: 1, portrait\n",
+      stderr: split_warning("--length of 233"),
+    }
+
+    expect prose_in(part_in(page("spare-1.svg"), "guide")).starts_with("First join the pieces")
+  })
+}
+
+test "pages keep an ending that isn't .svg in their names" with scenarios {
+  with_tool(() => {
+    expect run_command("circular -d 300 -p dial --paper A4 -o dial.v2") == CommandResult {
+      stdout: "dial.v2-1.svg x1: dial 1/2\ndial.v2-2.svg x1: dial 2/2\nsheets: 2, portrait\n",
+      stderr: split_warning("--diameter of 239"),
+    }
+
+    expect page("dial.v2-2.svg").contains(">dial 2/2<")
+  })
+}
+
+test "no page is saved for an unknown part, or in a missing folder" with scenarios {
+  with_tool(() => {
+    expect refusal_of("circular -p slide --paper a4 -o wheel.svg")
+      .contains("base, dial, cursor, guide")
+    failed = run_command("straight --paper a4 -o missing/rule.svg")
+    expect failed.exit_code == 1 and failed.stdout == "" and failed.stderr.contains("rule-1.svg")
+    expect read_file("wheel-1.svg") is none and read_file("missing/rule-1.svg") is none
+  })
+}
+
 test "a bad or missing option for paper is refused by name, as are too many pages" with scenarios {
   with_tool(() => {
     for (arguments, words) in [
@@ -515,6 +609,8 @@ test "pages are listed with their folder as it was given, and no other file is t
     expect run_command("straight -p guide --paper a4 -o ./rule.v2").stdout
       == "./rule.v2-1.svg x1: guide\nsheets: 1, portrait\n"
     expect page("rule.v2-1.svg").contains(`id="guide"`)
+    expect run_command("straight -p guide --paper a4 -o ././other").stdout
+      .starts_with("././other-1.svg x1")
     expect read_file("rule.v2") == "old" and read_file("rule.v2-2.svg") == "old"
 
     failed = run_command("straight -p guide --paper a4 -o missing/rule")
