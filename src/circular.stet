@@ -34,10 +34,10 @@ pub data Rule {
   enlargement: Enlargement = 1,
 }
 
-pub fn Rule.parts(self) -> List<Part> {
+pub fn Rule.cards(self) -> List<Part> {
   if not @has_room_for_rings() { fail Refusal.too_many_rings(@least_diameter()) }
   cards = [@base_part(), @dial_part(), @cursor_part()]
-  cards.map(part => enlargements.of_part(part, @enlargement)) + [@guide().with_bar()]
+  cards.map(part => enlargements.of_part(part, @enlargement))
 }
 
 pub fn Rule.has_room_for_rings(self) -> Bool { F64(@diameter) >= @least_diameter() }

@@ -33,7 +33,7 @@ test "on either disc, a scale starts at the top, and keeps the gap all the way a
     style: Style { min_gap },
     base: [scale],
     dial: [scale],
-  }.parts()[..2] {
+  }.cards()[..2] {
     expect polar(part, ticks_of(part, scale)[0].1).0 == 0.0
     ticks = ticks_of(part, scale).sorted_by(((foot, _)) => polar(part, foot).0)
     for i, (foot, tip) in ticks {
@@ -48,7 +48,7 @@ test "no two labels overlap, even across the starting mark" (
   diameter: UsualDiameter,
 ) {
   style = Style { min_gap: 0.5, constants: Known.all.map(known => known.constant()) }
-  for part in Rule { diameter, style, base: [scale], dial: [scale] }.parts()[..2] {
+  for part in Rule { diameter, style, base: [scale], dial: [scale] }.cards()[..2] {
     row = words_of(shapes_of(part, scale)).sorted_by(words => polar(part, words.at).0)
     expect row.count(words => words.text == scale.title()) == 1
     for i, words in row {
@@ -60,7 +60,7 @@ test "no two labels overlap, even across the starting mark" (
 }
 
 test "the facing scales meet at the dial's edge, and agree on where 2 is" {
-  [base, dial, ..] = usual.parts() else panic("a rule has a base and a dial")
+  [base, dial, ..] = usual.cards() else panic("a rule has a base and a dial")
   expect base.width == 150.0
   expect is_close(polar(base, ticks_of(base, :d)[0].1).1 - 3.3, dial.width / 2.0)
   expect is_close(polar(dial, ticks_of(dial, :c)[0].1).1 + 3.3, dial.width / 2.0)
@@ -92,7 +92,8 @@ test "on a wheel, each scale has a ring of its own, in order, where it can be se
 ) {
   diameter = sizes.Mm.units(13_600 + 14_400 * (fixed.size + turning.size)) + spare
   style = Style { min_gap: 1.5, constants: [Known.pi.constant()] }
-  parts = Rule { diameter, style, base: fixed, dial: turning }.parts()
+  rule = Rule { diameter, style, base: fixed, dial: turning }
+  parts = rule.cards() + [rule.guide().with_bar()]
   for part in parts { expect_within_bounds(part) }
 
   [base, dial, ..] = parts else panic("a rule has a base and a dial")
@@ -112,7 +113,7 @@ test "on a wheel, each scale has a ring of its own, in order, where it can be se
 }
 
 test "the two ends of a scale share one numeral" {
-  dial = usual.parts()[1]
+  dial = usual.cards()[1]
   for (scale, text) in [(Scale.c, "1"), (Scale.ci, "1"), (Scale.s, "90")] {
     at_top =
       words_of(shapes_of(dial, scale)).filter(words => words.turn == 0.0 or words.turn == 1.0)
@@ -121,25 +122,25 @@ test "the two ends of a scale share one numeral" {
 }
 
 test "scales that would reach the fastener are refused, with a diameter that will do" {
-  expect Rule { ..usual, diameter: 99.999 }.parts() fails :too_many_rings(_)
-  expect Rule { ..usual, diameter: 100 }.parts().size >= 2
+  expect Rule { ..usual, diameter: 99.999 }.cards() fails :too_many_rings(_)
+  expect Rule { ..usual, diameter: 100 }.cards().size >= 2
 }
 
 test "the usual scales fit in 100 mm, and any innermost scale clears a 14 mm fastener" {
   rule = Rule { ..usual, diameter: 100, dial: [:c, :ci, each(Scale.all)] }
-  expect Rule { ..rule, diameter: 99.999 }.parts() fails :too_many_rings(_)
-  dial = rule.parts()[1]
+  expect Rule { ..rule, diameter: 99.999 }.cards() fails :too_many_rings(_)
+  dial = rule.cards()[1]
   rings = bands_of(dial, point => polar(dial, point).1)
   expect_rows(rings, rule.dial.reversed())
   expect rings[0].low > 7.0
 }
 
 test "a gap that's wider than the ring is refused" {
-  expect Rule { ..usual, style: Style { min_gap: 200 } }.parts() fails :too_crowded(_)
+  expect Rule { ..usual, style: Style { min_gap: 200 } }.cards() fails :too_crowded(_)
 }
 
 test "the cursor has an edge in line with its pivot, that crosses every ring" {
-  cursor = usual.parts()[2]
+  cursor = usual.cards()[2]
   :circle(_, pivot_at, _) = cursor.shapes[0] else panic("the pivot is drawn first")
   expect lines_of(cursor.shapes, :cut).any(((inner, outer)) => {
     inner.x == pivot_at.x

@@ -12,13 +12,11 @@ type Several = Int where 2 <= it <= 10
 // The parts that are cut out, of a rule that has the scale on each edge.
 fn cards(is_round: Bool, size: RuleSize, scale: Scale) -> List<Part> {
   style = Style { min_gap: 1.2, constants: [Known.pi.constant()] }
-  parts = if is_round {
-    circular.Rule { diameter: size, style, base: [scale], dial: [scale] }.parts()
+  if is_round {
+    circular.Rule { diameter: size, style, base: [scale], dial: [scale] }.cards()
   } else {
-    straight.Rule { length: size, style, top: [scale], slide: [scale], bottom: [scale] }.parts()
+    straight.Rule { length: size, style, top: [scale], slide: [scale], bottom: [scale] }.cards()
   }
-
-  parts.filter(part => part.name != "guide")
 }
 
 // The shapes of an enlarged part, in the plain part's millimeters.

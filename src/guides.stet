@@ -48,13 +48,6 @@ pub fn Guide.for_page(self, room_width: F64, has_pieces: Bool) -> Part {
   )
 }
 
-// Gives a sheet's parts a bar, unless the guide is among them. Parts that are printed apart give
-// wrong answers if one was scaled.
-pub fn add_bar(edit parts: List<Part>) {
-  if parts.any(part => part.name == guide_name) { return }
-  parts.push(lone_bar())
-}
-
 pub fn lone_bar() -> Part {
   above_bar("bar", "Print at 100%: this bar is {check_length} mm long.", check_length)
 }

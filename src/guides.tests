@@ -1,6 +1,7 @@
 import ./circular
 import ./engraving { Style }
 import ./inspection { corners, is_close, lines_of, words_of }
+import ./kits { Kit }
 import ./straight
 import ./sizes
 
@@ -32,9 +33,7 @@ test "the bar is as long as the text above it says, from one end stroke to the o
 }
 
 test "the bar of a sheet without the guide is true too, and its words are within its width" {
-  var parts = List<Part>()
-  add_bar(edit parts)
-  [bar] = parts else panic("one part is added")
+  [bar] = Kit { cards: [], guide: none }.for_sheet() else panic("one part is added")
   expect_true_bar(bar, "Print at 100%: this bar is 50 mm long.")
 }
 
@@ -91,13 +90,12 @@ type Factor = Int where 100 <= it < 1000
 
 test "a student who follows the guide gets the product of any two numbers" (a: Factor, b: Factor) {
   (is_round, style) = (each(false, true), Style { min_gap: 2 })
-  parts = if is_round {
-    circular.Rule { diameter: 80, style, base: [:d], dial: [:c] }.parts()
+  guide = if is_round {
+    circular.Rule { diameter: 80, style, base: [:d], dial: [:c] }.guide()
   } else {
-    straight.Rule { length: 100, style, top: [], slide: [:c], bottom: [:d] }.parts()
+    straight.Rule { length: 100, style, top: [], slide: [:c], bottom: [:d] }.guide()
   }
 
-  guide = parts.first_where(part => part.name == "guide") else panic("a rule has a guide")
-  expect product_by(guide, is_round, F64(a) / 100.0, F64(b) / 100.0) is some(product)
+  expect product_by(guide.with_bar(), is_round, F64(a) / 100.0, F64(b) / 100.0) is some(product)
     and is_close(product, F64(a * b) / 10_000.0)
 }

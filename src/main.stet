@@ -6,11 +6,10 @@ import ./circular
 import ./constants { ConstantList, Known }
 import ./engraving { Style }
 import ./enlargements { Enlargement }
-import ./guides
 import ./listings
 import ./pages { Copies, max_files }
 import ./papers { Paper }
-import ./printouts { Kit, Printout }
+import ./printouts { Printout }
 import ./refusals { Refusal }
 import ./rules { Rule }
 import ./scales { Scale, ScaleList }
@@ -140,14 +139,12 @@ type Content = text(Text) | pages(Printout, stem: Setting)
 
 // Draws the parts that are named, or all of them if none is.
 fn picture_of(rule: Rule, names: [Text], on_paper: PrintJob?) -> Output {
-  var parts = rule.parts(names)
-  var warnings = parts.flat_map(part => part.omissions)
-  job = on_paper else {
-    guides.add_bar(edit parts)
-    return Output { content: :text(svg.of_sheet(sheets.arrange(parts))), warnings }
-  }
+  kit = rule.kit(names)
+  var warnings = kit.cards.flat_map(card => card.omissions)
+  job = on_paper
+    else return Output { content: :text(svg.of_sheet(sheets.arrange(kit.for_sheet()))), warnings }
 
-  printout = Printout(Kit(parts, rule.guide()), job.paper, job.copies)
+  printout = Printout(kit, job.paper, job.copies)
   if rule.split_warning(names, job.paper, job.copies) is some(warning) { warnings.push(warning) }
   Output { content: :pages(printout, job.stem), warnings }
 }

@@ -2,6 +2,7 @@ import ./circular
 import ./constants { Known }
 import ./engraving { Style }
 import ./inspection { corners, is_close, lines_of, points_of, words_of }
+import ./rules { Rule }
 import ./straight
 import ./sizes
 
@@ -42,20 +43,21 @@ data Sample { is_round: Bool, size: RuleSize, width: RoomSide, height: RoomSide 
 // Each part that's split, with its pieces.
 fn Sample.split_parts(self) -> List<(Part, List<Part>)> {
   style = Style { min_gap: 3, constants: [Known.pi.constant()] }
-  parts = if @is_round {
-    circular.Rule { diameter: @size, style, base: [:d], dial: [:c] }.parts()
+  rule: Rule = if @is_round {
+    :circular(circular.Rule { diameter: @size, style, base: [:d], dial: [:c] })
   } else {
-    straight.Rule {
+    :straight(straight.Rule {
       length: @size,
       style,
       top: [:l, :l],
       slide: [:l, :l, :l, :c],
       bottom: [:d],
-    }.parts()
+    })
   }
 
   room = Area { width: @width, height: @height }
-  parts
+  rule.kit([])
+    .for_sheet()
     .map(part => (copy part, of_part(part, room).map(piece => piece.cut_from(part))))
     .filter(((_, pieces)) => pieces.size > 1)
 }

@@ -1,6 +1,7 @@
 // Puts a rule on real paper: which way up the pages are, what's on each, and how many to print.
 import ./drawings { Part, Point }
-import ./guides { Guide }
+import ./guides
+import ./kits { Kit }
 import ./pages { Copies, Page }
 import ./papers { Area, Orientation, Paper, margin, millimeters }
 import ./pieces { Piece }
@@ -10,22 +11,14 @@ import ./sheets { Placed, Sheet }
 // ink may stick out of the room, and the bar above the 5 mm that a printer may not reach.
 const footer_height = 10.8
 
-// The chosen parts of one rule. The guide is kept apart, since its shape depends on the page.
-pub type Kit { cards: List<Part>, guide: Guide? }
-
-pub fn Kit.new(chosen: [Part], guide: Guide) -> Kit {
-  cards = chosen.filter(part => part.name != guides.guide_name)
-  Kit { guide: if cards.size < chosen.size { guide } else { none }, cards }
-}
-
 // A kit as it's cut up for pages that are one way up. Each piece has the index of its part.
 data Plan { orientation: Orientation, room: Area, parts: List<Part>, pieces: List<(Int, Piece)> }
 
-fn Kit.plan(self, paper: Paper, orientation: Orientation) -> Plan {
+fn Plan.new(kit: Kit, paper: Paper, orientation: Orientation) -> Plan {
   room = paper.room(orientation)
-  var parts = copy @cards
-  if @guide is some(guide) {
-    parts.push(guide.for_page(millimeters(room.width), has_pieces: not all_fit(@cards, room)))
+  var parts = copy kit.cards
+  if kit.guide is some(guide) {
+    parts.push(guide.for_page(millimeters(room.width), has_pieces: not all_fit(kit.cards, room)))
   }
 
   var cut = List<(Int, Piece)>()
@@ -56,7 +49,7 @@ fn Plan.cost(self, copies: Copies) -> (Int, Int) {
 pub type Printout { paper: Paper, orientation: Orientation, items: List<Part>, pages: List<Page> }
 
 pub fn Printout.new(kit: Kit, paper: Paper, copies: Copies) -> Printout {
-  (portrait, landscape) = (kit.plan(paper, :portrait), kit.plan(paper, :landscape))
+  (portrait, landscape) = (Plan(kit, paper, :portrait), Plan(kit, paper, :landscape))
   plan = if landscape.cost(copies) < portrait.cost(copies) { landscape } else { portrait }
 
   // This comes first, so that thousands of pieces aren't drawn only to be refused.

@@ -19,7 +19,7 @@ test "the way up goes by fewer pieces, then fewer sheets, and is otherwise portr
 
 test "a part is kept whole even if splitting it would save a sheet" {
   kit = Kit { cards: [card(10.0, 189.0)] + List.filled(6, card(137.0, 140.0)), guide: none }
-  expect kit.plan(a4, :landscape).cost(1) == (8, 4)
+  expect Plan(kit, a4, :landscape).cost(1) == (8, 4)
   expect Printout(kit, a4, 1).listing(n => "{n}").ends_with("sheets: 6, portrait\n")
 }
 

@@ -1,37 +1,36 @@
 // A rule of either shape. Wherever `names` chooses parts, an empty list chooses them all.
 import ./circular
 import ./drawings { Part }
-import ./guides { Guide }
+import ./guides { guide_name }
+import ./kits { Kit }
 import ./pages { Copies }
 import ./papers { Paper }
-import ./printouts { Kit, Printout }
+import ./printouts { Printout }
 import ./refusals { Refusal }
 import ./sizes { Extent, Mm }
 import ./straight
 
 pub type Rule = straight(straight.Rule) | circular(circular.Rule)
 
-pub fn Rule.parts(self, names: [Text]) -> List<Part> {
-  all_parts = match self {
-    :straight(rule) => rule.parts()
-    :circular(rule) => rule.parts()
+pub fn Rule.kit(self, names: [Text]) -> Kit {
+  (cards, guide) = match self {
+    :straight(rule) => (rule.cards(), rule.guide())
+    :circular(rule) => (rule.cards(), rule.guide())
   }
 
-  known = all_parts.map(part => part.name)
+  known = cards.map(card => card.name) + [guide_name]
   if names.any(name => not known.has(name)) { fail Refusal.unknown_part(known) }
-  chosen(all_parts, names)
-}
-
-fn chosen(parts: [Part], names: [Text]) -> List<Part> {
-  parts.filter(part => names.is_empty() or names.has(part.name))
-}
-
-pub fn Rule.guide(self) -> Guide {
-  match self {
-    :straight(rule) => rule.guide()
-    :circular(rule) => rule.guide()
+  Kit {
+    cards: chosen(cards, names),
+    guide: if is_chosen(guide_name, names) { guide } else { none },
   }
 }
+
+fn chosen(cards: [Part], names: [Text]) -> List<Part> {
+  cards.filter(card => is_chosen(card.name, names))
+}
+
+fn is_chosen(name: Str, names: [Text]) -> Bool { names.is_empty() or names.has(name) }
 
 // Returns none if the chosen parts needn't be split.
 pub fn Rule.split_warning(self, names: [Text], paper: Paper, copies: Copies) -> Text? {
@@ -47,7 +46,7 @@ pub fn Rule.split_warning(self, names: [Text], paper: Paper, copies: Copies) -> 
     if not resized.would_fit(names, paper) { continue }
 
     // The rule is really made at that size, so that no reason to refuse it is missed.
-    _ = Printout(Kit(resized.parts(names), resized.guide()), paper, copies) catch _ { break }
+    _ = Printout(resized.kit(names), paper, copies) catch _ { break }
     return "{warning}. They'd fit whole at a {option} of {smaller} mm"
   }
 

@@ -40,9 +40,9 @@ pub data Rule {
   enlargement: Enlargement = 1,
 }
 
-pub fn Rule.parts(self) -> List<Part> {
+pub fn Rule.cards(self) -> List<Part> {
   cards = [@body_part(), @slide_part(), @cursor_part(), @straps_part()]
-  cards.map(part => enlargements.of_part(part, @enlargement)) + [@guide().with_bar()]
+  cards.map(part => enlargements.of_part(part, @enlargement))
 }
 
 pub fn Rule.guide(self) -> Guide {

@@ -26,7 +26,7 @@ test "on either part, a scale starts at the margin, has its length, and keeps th
     top: [],
     slide: [scale],
     bottom: [scale],
-  }.parts()[..2] {
+  }.cards()[..2] {
     places = ticks_of(part, scale).map(((foot, _)) => foot.x).sorted_by(x => x)
     expect places[0] == 15.0 and is_close(places[places.size - 1], 15.0 + F64(length))
     for i in 1..places.size { expect places[i] - places[i - 1] > F64(min_gap) - 0.000001 }
@@ -42,7 +42,7 @@ fn spine_of(part: Part, scale: Scale) -> (F64, Bool) {
 
 test "once the body is folded around the slide, facing scales meet at the flaps' edges" {
   rule = Rule { ..classic, top: each([:a], [:k, :a]), bottom: each([:d], [:d, :l, :s]) }
-  [body, slide, ..] = rule.parts() else panic("a rule has a body and a slide")
+  [body, slide, ..] = rule.cards() else panic("a rule has a body and a slide")
   [(upper, _), (lower, _)] = lines_of(body.shapes, :fold) else panic("a body has two folds")
   sleeve = lower.y - upper.y
   expect is_close(sleeve - slide.height, 1.0)
@@ -69,7 +69,8 @@ test "on a folded rule, each scale has a row of its own, in order, where it can 
 ) {
   style = Style { min_gap: 2, constants: [Known.pi.constant()] }
   sliding = [first_on_slide] + rest_of_slide
-  parts = Rule { length: 120, style, top, slide: sliding, bottom }.parts()
+  rule = Rule { length: 120, style, top, slide: sliding, bottom }
+  parts = rule.cards() + [rule.guide().with_bar()]
   for part in parts { expect_within_bounds(part) }
 
   [body, slide, ..] = parts else panic("a rule has a body and a slide")
@@ -95,7 +96,7 @@ test "on a folded rule, each scale has a row of its own, in order, where it can 
 }
 
 test "each part is cut out along its own four sides" {
-  for part in classic.parts()[..4] {
+  for part in classic.cards() {
     cuts = lines_of(part.shapes, :cut)
     for y in [0.0, part.height] {
       expect cuts.any(((a, b)) => a.y == y and b.y == y and a.x <= 0.0 and b.x >= part.width)
@@ -113,12 +114,12 @@ test "each part is cut out along its own four sides" {
 }
 
 test "a slide's only scale faces the flap that has scales" {
-  expect spine_of(Rule { ..classic, slide: [:c] }.parts()[1], :c).1
-  expect not spine_of(Rule { ..classic, slide: [:b], bottom: [] }.parts()[1], :b).1
+  expect spine_of(Rule { ..classic, slide: [:c] }.cards()[1], :c).1
+  expect not spine_of(Rule { ..classic, slide: [:b], bottom: [] }.cards()[1], :b).1
 }
 
 test "the cursor goes around the folded rule, and each strap goes across it" {
-  [body, _, cursor, straps, _] = classic.parts() else panic("a rule has five parts")
+  [body, _, cursor, straps] = classic.cards() else panic("a rule has four cards")
   [(upper, _), (lower, _)] = lines_of(body.shapes, :fold) else panic("a body has two folds")
   [(first, _), (second, _)] = lines_of(cursor.shapes, :fold) else panic("a cursor has two folds")
   expect is_close(second.x - first.x, lower.y - upper.y + 1.0)
@@ -127,7 +128,7 @@ test "the cursor goes around the folded rule, and each strap goes across it" {
 }
 
 test "a strap is glued to each end of each flap, and leaves the cursor room to reach the marks" {
-  [body, _, cursor, straps, _] = classic.parts() else panic("a rule has five parts")
+  [body, _, cursor, straps] = classic.cards() else panic("a rule has four cards")
   [(upper, _), (lower, _)] = lines_of(body.shapes, :fold) else panic("a body has two folds")
   spots = words_of(body.shapes).filter(words => words.text == "glue").map(words => corners(words))
   expect spots.size == 4
@@ -144,8 +145,8 @@ test "a strap is glued to each end of each flap, and leaves the cursor room to r
 }
 
 test "no text leaves its part, or goes under a strap" (scale: Scale, length: UsualLength) {
-  parts = Rule { ..classic, length, top: [scale], slide: [scale] }.parts()
-  for part in parts {
+  rule = Rule { ..classic, length, top: [scale], slide: [scale] }
+  for part in rule.cards() + [rule.guide().with_bar()] {
     clear = if part.name == "body" { 5.0 } else { 0.0 }
     scale_words = if part.name == "body" { words_of(shapes_of(part, scale)) } else { [] }
     for words in scale_words + words_of(part.shapes).filter(words => words.text != "glue") {
@@ -165,7 +166,7 @@ test "however cramped it is, a rule is made or refused" (
   min_gap: AnyGap,
 ) {
   rule = Rule { length, style: Style { min_gap }, top: [], slide: [scale], bottom: [scale] }
-  parts = rule.parts() catch refusal {
+  parts = rule.cards() catch refusal {
     expect refusal == :too_crowded(scale) or refusal == :no_room_for_numerals(scale)
     return
   }
