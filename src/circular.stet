@@ -34,10 +34,38 @@ pub data Rule {
   enlargement: Enlargement = 1,
 }
 
+// The parts that are cut out, in the order that they're printed.
+type Card = base | dial | cursor
+
 pub fn Rule.cards(self) -> List<Part> {
   if not @has_room_for_rings() { fail Refusal.too_many_rings(@least_diameter()) }
-  cards = [@base_part(), @dial_part(), @cursor_part()]
-  cards.map(part => enlargements.of_part(part, @enlargement))
+  @draw_cards(card => @engraved(card))
+}
+
+// The cards without their scales. These can be measured at any diameter.
+pub fn Rule.blanks(self) -> List<Part> { @draw_cards(card => @blank(card)) }
+
+fn Rule.draw_cards<E>(self, draw: fn(Card) -> Part fails E) -> List<Part> {
+  Card.all.map(card => enlargements.of_part(draw(card), @enlargement))
+}
+
+fn Rule.blank(self, card: Card) -> Part {
+  match card {
+    :base => @disc(card, @base_radius())
+    :dial => @disc(card, @dial_radius())
+    :cursor => @cursor_part()
+  }
+}
+
+fn Rule.engraved(self, card: Card) -> Part {
+  var part = @blank(card)
+  match card {
+    :base => @engrave_base(edit part)
+    :dial => @engrave_dial(edit part)
+    :cursor => {}
+  }
+
+  part
 }
 
 pub fn Rule.has_room_for_rings(self) -> Bool { F64(@diameter) >= @least_diameter() }
@@ -50,23 +78,11 @@ pub fn Rule.guide(self) -> Guide {
   guides.assembly(steps, over_ten, @base, @dial, F64(@diameter))
 }
 
-// The parts that are cut out, without their scales. These can be measured at any diameter.
-pub fn Rule.blanks(self) -> List<Part> {
-  cards = [@blank_base(), @blank_dial(), @cursor_part()]
-  cards.map(part => enlargements.of_part(part, @enlargement))
-}
-
-fn Rule.blank_base(self) -> Part { @disc("base", @base_radius()) }
-
-fn Rule.blank_dial(self) -> Part { @disc("dial", @dial_radius()) }
-
 fn Rule.base_radius(self) -> F64 { F64(@diameter) / 2.0 }
 
 fn Rule.dial_radius(self) -> F64 { @base_radius() - rim - F64(@base.size) * breadth }
 
-fn Rule.base_part(self) -> Part {
-  var part = @blank_base()
-
+fn Rule.engrave_base(self, edit part: Part) {
   // The dial's edge should lie on this circle all the way around.
   part.shapes.push(:circle(:spine, center_of(part), @dial_radius()))
   for row, scale in @base.reversed() {
@@ -74,19 +90,14 @@ fn Rule.base_part(self) -> Part {
     track = Track { spine: :ring(center_of(part), radius), side: :above, is_on_edge: row == 0 }
     engraving.engrave(edit part, scale, track, @style)
   }
-
-  part
 }
 
-fn Rule.dial_part(self) -> Part {
-  var part = @blank_dial()
+fn Rule.engrave_dial(self, edit part: Part) {
   for row, scale in @dial {
     radius = @dial_radius() - F64(row) * breadth
     track = Track { spine: :ring(center_of(part), radius), side: :below, is_on_edge: row == 0 }
     engraving.engrave(edit part, scale, track, @style)
   }
-
-  part
 }
 
 // An arm whose left edge points straight away from the pivot, and so crosses each ring at one
@@ -117,13 +128,13 @@ fn Rule.cursor_part(self) -> Part {
       reads_down: true,
     )
   )
-  Part { name: "cursor", width, height, shapes }
+  Part { name: Card.cursor.name, width, height, shapes }
 }
 
-fn Rule.disc(self, name: Str, radius: F64) -> Part {
+fn Rule.disc(self, card: Card, radius: F64) -> Part {
   center = Point { x: radius, y: radius }
   shapes = [[Shape.circle(:cut, center, radius)], @pivot(center)].join([])
-  Part { name, width: 2.0 * radius, height: 2.0 * radius, shapes }
+  Part { name: card.name, width: 2.0 * radius, height: 2.0 * radius, shapes }
 }
 
 fn center_of(part: Part) -> Point { Point { x: part.width / 2.0, y: part.height / 2.0 } }

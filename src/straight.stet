@@ -40,26 +40,41 @@ pub data Rule {
   enlargement: Enlargement = 1,
 }
 
-pub fn Rule.cards(self) -> List<Part> {
-  cards = [@body_part(), @slide_part(), @cursor_part(), @straps_part()]
-  cards.map(part => enlargements.of_part(part, @enlargement))
+// The parts that are cut out, in the order that they're printed.
+type Card = body | slide | cursor | straps
+
+pub fn Rule.cards(self) -> List<Part> { @draw_cards(card => @engraved(card)) }
+
+// The cards without their scales. These can be measured at any length.
+pub fn Rule.blanks(self) -> List<Part> { @draw_cards(card => @blank(card)) }
+
+fn Rule.draw_cards<E>(self, draw: fn(Card) -> Part fails E) -> List<Part> {
+  Card.all.map(card => enlargements.of_part(draw(card), @enlargement))
+}
+
+fn Rule.blank(self, card: Card) -> Part {
+  match card {
+    :body => rectangle(card, @width(), flap_height(@bottom) + @folded_height() + flap_height(@top))
+    :slide => rectangle(card, @width(), @folded_height() - 2.0 * clearance)
+    :cursor => @cursor_part()
+    :straps => @straps_part()
+  }
+}
+
+fn Rule.engraved(self, card: Card) -> Part {
+  var part = @blank(card)
+  match card {
+    :body => @engrave_body(edit part)
+    :slide => @engrave_slide(edit part)
+    :cursor | :straps => {}
+  }
+
+  part
 }
 
 pub fn Rule.guide(self) -> Guide {
   guides.assembly(steps, over_ten, @top + @bottom, @slide, @width())
 }
-
-// The parts that are cut out, without their scales. These can be measured at any length.
-pub fn Rule.blanks(self) -> List<Part> {
-  cards = [@blank_body(), @blank_slide(), @cursor_part(), @straps_part()]
-  cards.map(part => enlargements.of_part(part, @enlargement))
-}
-
-fn Rule.blank_body(self) -> Part {
-  card("body", @width(), flap_height(@bottom) + @folded_height() + flap_height(@top))
-}
-
-fn Rule.blank_slide(self) -> Part { card("slide", @width(), @folded_height() - 2.0 * clearance) }
 
 fn Rule.width(self) -> F64 { F64(@length) + 2.0 * margin }
 
@@ -71,11 +86,10 @@ fn Rule.window_height(self) -> F64 { F64(@slide.size) * breadth }
 fn Rule.folded_height(self) -> F64 { flap_height(@top) + @window_height() + flap_height(@bottom) }
 
 // Folding turns each flap right over the back, so on the sheet the bottom flap is at the top.
-fn Rule.body_part(self) -> Part {
+fn Rule.engrave_body(self, edit part: Part) {
   upper_fold = flap_height(@bottom)
   lower_fold = upper_fold + @folded_height()
 
-  var part = @blank_body()
   height = part.height
   for y in [upper_fold, lower_fold] {
     part.shapes.push(:line(:fold, Point { x: 0.0, y }, Point { x: @width(), y }))
@@ -100,16 +114,13 @@ fn Rule.body_part(self) -> Part {
     track = @track(height - F64(row) * breadth, :above, row == 0)
     engraving.engrave(edit part, scale, track, @style)
   }
-
-  part
 }
 
-fn Rule.slide_part(self) -> Part {
+fn Rule.engrave_slide(self, edit part: Part) {
   window_top = flap_height(@top) - clearance
 
   // The first scale faces the top flap, unless it's the only one and the bottom flap needs it.
   faces_top = @slide.size > 1 or @bottom.is_empty()
-  var part = @blank_slide()
   for row, scale in @slide {
     track = if row == 0 and faces_top {
       @track(window_top, :below, true)
@@ -119,14 +130,12 @@ fn Rule.slide_part(self) -> Part {
 
     engraving.engrave(edit part, scale, track, @style)
   }
-
-  part
 }
 
 // A band that goes around the rule, with enough slack to slide.
 fn Rule.cursor_part(self) -> Part {
   side = @folded_height() + 2.0 * clearance
-  var part = card("cursor", cursor_tab + 2.0 * side, cursor_width)
+  var part = rectangle(:cursor, cursor_tab + 2.0 * side, cursor_width)
   for x in [cursor_tab, cursor_tab + side] {
     part.shapes.push(:line(:fold, Point { x, y: 0.0 }, Point { x, y: cursor_width }))
   }
@@ -140,7 +149,7 @@ fn Rule.cursor_part(self) -> Part {
 // Two strips, end to end, that hold the flaps down.
 fn Rule.straps_part(self) -> Part {
   strap = @folded_height()
-  var part = card("straps", 2.0 * strap, strap_width)
+  var part = rectangle(:straps, 2.0 * strap, strap_width)
   part.shapes.push(:line(:cut, Point { x: strap, y: 0.0 }, Point { x: strap, y: strap_width }))
   for x in [0.5 * strap, 1.5 * strap] {
     part.shapes.push(guides.caption("strap", Point { x, y: strap_width / 2.0 }))
@@ -154,6 +163,6 @@ fn Rule.track(self, y: F64, side: Side, is_on_edge: Bool) -> Track {
   Track { spine: :line(Point { x: margin, y }, @length), side, is_on_edge }
 }
 
-fn card(name: Str, width: F64, height: F64) -> Part {
-  Part { name, width, height, shapes: drawings.outline(width, height) }
+fn rectangle(card: Card, width: F64, height: F64) -> Part {
+  Part { name: card.name, width, height, shapes: drawings.outline(width, height) }
 }
