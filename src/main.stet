@@ -1,50 +1,21 @@
 // The sliderule command: reads the command line, and prints or saves what was asked for.
 import cli
 import io
-import system { Setting }
+import system
 import ./engraving { Style }
 import ./listings
 import ./options { Options, Request }
-import ./pages { Copies, max_files }
-import ./papers { Paper }
+import ./page_files { PageFiles }
+import ./pages { max_files }
+import ./print_jobs
 import ./printouts { Printout }
-import ./refusals { Refusal }
 import ./sheets
 import ./svg
-
-// What --paper asks for. `stem` is how the name of each file begins.
-data PrintJob { paper: Paper, copies: Copies, stem: Setting }
-
-fn print_job(paper: Paper?, copies: Copies?, out: cli.File?) -> PrintJob? {
-  if paper is none and copies is not none { fail Refusal.copies_without_paper }
-  chosen = try paper
-  file = out else fail Refusal.paper_without_file
-  stem = stem_of(file.setting()) else fail Refusal.paper_without_file
-  PrintJob { paper: chosen, copies: copies else 1, stem }
-}
-
-// Returns none if the path can only be a folder's.
-fn stem_of(path: Setting) -> Setting? {
-  if path.split('/').last() is some("" | "." | "..") { return none }
-  if path.ends_with(".svg") { path.with_extension("") } else { path }
-}
+import ./warnings
 
 // What to print or save, and what to tell the user about it.
 data Output { content: Content, warnings: List<Text> = [] }
-type Content = text(Text) | pages(Printout, stem: Setting)
-
-fn picture_of(request: Request, out: cli.File?) -> Output {
-  (rule, names) = (request.rule, request.part_names)
-  on_paper = print_job(request.paper, request.copies, out)
-  kit = rule.kit(names)
-  var warnings = kit.cards.flat_map(card => card.omissions)
-  job = on_paper
-    else return Output { content: :text(svg.of_sheet(sheets.arrange(kit.for_sheet()))), warnings }
-
-  printout = Printout(kit, job.paper, job.copies)
-  if rule.split_warning(names, job.paper, job.copies) is some(warning) { warnings.push(warning) }
-  Output { content: :pages(printout, job.stem), warnings }
-}
+type Content = text(Text) | pages(Printout, PageFiles)
 
 fn output_of(given: Options) -> Output {
   style = Style { min_gap: given.gap, constants: given.constants.to_mark() }
@@ -61,36 +32,43 @@ fn output_of(given: Options) -> Output {
   }
 }
 
+fn picture_of(request: Request, out: cli.File?) -> Output {
+  if print_jobs.of_request(request, out) is some(job) {
+    printout = job.printout()
+    return Output { warnings: job.warnings_for(printout), content: :pages(printout, job.files) }
+  }
+
+  kit = request.rule.kit(request.part_names)
+  Output {
+    warnings: kit.omissions(),
+    content: :text(svg.of_sheet(sheets.arrange(kit.for_sheet()))),
+  }
+}
+
 fn deliver(content: Content, out: Path?) {
   match content {
     :text(text) => io.save_or_print(out, add => add(text))
-    :pages(printout, stem) => {
+    :pages(printout, files) => {
       for number in 1..=printout.file_count() {
-        io.save(page_path(stem, number), svg.of_sheet(printout.sheet(number)))
+        io.save(files.file(number).path, svg.of_sheet(printout.sheet(number)))
       }
 
-      warn_of_later_pages(stem, printout.file_count())
-      io.with_stdout(add => add(printout.listing(number => page_name(stem, number))))
+      warn_of_later_pages(files, printout.file_count())
+      io.with_stdout(add => add(printout.listing(number => files.file(number).name)))
     }
   }
 }
 
-fn page_path(stem: Setting, number: Int) -> Path { "{stem}-{number}.svg" }
-
-// The path as the user is shown it.
-fn page_name(stem: Setting, number: Int) -> Text { "{stem}-{number}.svg" }
-
 // An earlier rule may have had more pages. A name that can't be looked up counts as free.
-fn warn_of_later_pages(stem: Setting, last_saved: Int) {
+fn warn_of_later_pages(files: PageFiles, last_saved: Int) {
   var taken = List<Text>()
   for number in last_saved + 1..=max_files {
-    is_taken = io.exists(page_path(stem, number)) catch _ { false }
-    if is_taken { taken.push(page_name(stem, number)) }
+    file = files.file(number)
+    is_taken = io.exists(file.path) catch _ { false }
+    if is_taken { taken.push(file.name) }
   }
 
-  if not taken.is_empty() {
-    warn("already there, and not part of this rule: {taken.join(", ")}")
-  }
+  if not taken.is_empty() { warn(warnings.later_pages(taken)) }
 }
 
 fn warn(warning: Str) { Log.line("sliderule: {system.unquoted_line(warning)}") }

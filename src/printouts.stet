@@ -12,13 +12,20 @@ import ./sheets { Placed, Sheet }
 const footer_height = 10.8
 
 // A kit as it's cut up for pages that are one way up. Each piece has the index of its part.
-data Plan { orientation: Orientation, room: Area, parts: List<Part>, pieces: List<(Int, Piece)> }
+data Plan {
+  orientation: Orientation,
+  room: Area,
+  parts: List<Part>,
+  pieces: List<(Int, Piece)>,
+  is_split: Bool,
+}
 
 fn Plan.new(kit: Kit, paper: Paper, orientation: Orientation) -> Plan {
   room = paper.room(orientation)
+  is_split = not all_fit(kit.cards, room)
   var parts = copy kit.cards
   if kit.guide is some(guide) {
-    parts.push(guide.for_page(millimeters(room.width), has_pieces: not all_fit(kit.cards, room)))
+    parts.push(guide.for_page(millimeters(room.width), has_pieces: is_split))
   }
 
   var cut = List<(Int, Piece)>()
@@ -26,7 +33,7 @@ fn Plan.new(kit: Kit, paper: Paper, orientation: Orientation) -> Plan {
     for piece in pieces.of_part(part, room) { cut.push((index, piece)) }
   }
 
-  Plan { orientation, room, parts, pieces: cut }
+  Plan { orientation, room, parts, pieces: cut, is_split }
 }
 
 fn all_fit(parts: [Part], room: Area) -> Bool {
@@ -46,7 +53,14 @@ fn Plan.cost(self, copies: Copies) -> (Int, Int) {
 }
 
 // `items` are the parts and pieces of one copy, and there's a page for each file.
-pub type Printout { paper: Paper, orientation: Orientation, items: List<Part>, pages: List<Page> }
+pub type Printout {
+  paper: Paper,
+  orientation: Orientation,
+  items: List<Part>,
+  pages: List<Page>,
+  pub readonly is_split: Bool,
+  pub readonly omissions: List<Text>,
+}
 
 pub fn Printout.new(kit: Kit, paper: Paper, copies: Copies) -> Printout {
   (portrait, landscape) = (Plan(kit, paper, :portrait), Plan(kit, paper, :landscape))
@@ -55,7 +69,14 @@ pub fn Printout.new(kit: Kit, paper: Paper, copies: Copies) -> Printout {
   // This comes first, so that thousands of pieces aren't drawn only to be refused.
   laid_out = pages.lay_out(plan.areas(), plan.room, copies)
   items = plan.pieces.map(((index, piece)) => piece.cut_from(plan.parts[index]))
-  Printout { paper, orientation: plan.orientation, items, pages: laid_out }
+  Printout {
+    paper,
+    orientation: plan.orientation,
+    items,
+    pages: laid_out,
+    is_split: plan.is_split,
+    omissions: kit.omissions(),
+  }
 }
 
 pub fn Printout.file_count(self) -> Int { @pages.size }

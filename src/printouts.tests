@@ -40,6 +40,8 @@ test "only the foot's ink is below the room's, and none is within 5 mm of the pa
 
   first_line = words_of(printout.items[printout.items.size - 1].shapes)[0].text
   expect first_line.starts_with("First join") == (printout.items.size > cards.size + 1)
+  expect printout.is_split == (printout.items.size > cards.size + 1)
+  expect printout.is_split == not fit_whole(cards, paper)
   for number in 1..=printout.file_count() {
     sheet = printout.sheet(number)
     expect (min(sheet.width, sheet.height), max(sheet.width, sheet.height))

@@ -3,11 +3,8 @@ import ./circular
 import ./drawings { Part }
 import ./guides { guide_name }
 import ./kits { Kit }
-import ./pages { Copies }
-import ./papers { Paper }
-import ./printouts { Printout }
 import ./refusals { Refusal }
-import ./sizes { Extent, Mm }
+import ./sizes { Extent }
 import ./straight
 
 pub type Rule = straight(straight.Rule) | circular(circular.Rule)
@@ -26,51 +23,45 @@ pub fn Rule.kit(self, names: [Text]) -> Kit {
   }
 }
 
-fn chosen(cards: [Part], names: [Text]) -> List<Part> {
-  cards.filter(card => is_chosen(card.name, names))
-}
-
-fn is_chosen(name: Str, names: [Text]) -> Bool { names.is_empty() or names.has(name) }
-
-// Returns none if the chosen parts needn't be split.
-pub fn Rule.split_warning(self, names: [Text], paper: Paper, copies: Copies) -> Text? {
-  (option, extent) = match self {
-    :straight(rule) => ("--length", rule.length)
-    :circular(rule) => ("--diameter", rule.diameter)
-  }
-
-  if @would_fit(names, paper) { return none }
-  warning = "parts were split to fit the paper"
-  for smaller in reverse 1..=extent.to_int(:floor) {
-    resized = @resized(Mm(smaller))
-    if not resized.would_fit(names, paper) { continue }
-
-    // The rule is really made at that size, so that no reason to refuse it is missed.
-    _ = Printout(resized.kit(names), paper, copies) catch _ { break }
-    return "{warning}. They'd fit whole at a {option} of {smaller} mm"
-  }
-
-  warning
-}
-
-// The same rule with another length or diameter.
-fn Rule.resized(self, extent: Extent) -> Rule {
-  match self {
-    :straight(rule) => :straight(straight.Rule { ..rule, length: extent })
-    :circular(rule) => :circular(circular.Rule { ..rule, diameter: extent })
-  }
-}
-
-// Says whether the chosen parts would fit whole. A wheel that's too small for its rings has no
-// parts to fit.
-fn Rule.would_fit(self, names: [Text], paper: Paper) -> Bool {
+// The chosen cards without their scales, which are quick to draw and measure. A wheel that's too
+// small for its rings has none.
+pub fn Rule.blanks(self, names: [Text]) -> List<Part>? {
   blanks = match self {
     :straight(rule) => rule.blanks()
     :circular(rule) => {
-      if not rule.has_room_for_rings() { return false }
+      if not rule.has_room_for_rings() { return none }
       rule.blanks()
     }
   }
 
-  printouts.fit_whole(chosen(blanks, names), paper)
+  chosen(blanks, names)
+}
+
+fn chosen(take cards: List<Part>, names: [Text]) -> List<Part> {
+  cards.retain(card => is_chosen(card.name, names))
+  cards
+}
+
+fn is_chosen(name: Str, names: [Text]) -> Bool { names.is_empty() or names.has(name) }
+
+// A rule's size is its length or its diameter.
+pub fn Rule.size(self) -> Extent {
+  match self {
+    :straight(rule) => rule.length
+    :circular(rule) => rule.diameter
+  }
+}
+
+pub fn Rule.size_option(self) -> Str {
+  match self {
+    :straight(_) => "--length"
+    :circular(_) => "--diameter"
+  }
+}
+
+pub fn Rule.resized(self, size: Extent) -> Rule {
+  match self {
+    :straight(rule) => :straight(straight.Rule { ..rule, length: size })
+    :circular(rule) => :circular(circular.Rule { ..rule, diameter: size })
+  }
 }
