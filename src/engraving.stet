@@ -21,7 +21,7 @@ pub fn engrave(edit part: Part, scale: Scale, track: Track, style: Style) {
   // Labels get their room in this order, so the most needed come first.
   var labels = Labels.new(track)
   has_room = numerals.add_ends(scale, ticks, edit labels)
-    and labels.add_names(scale.title(), scale.formula, numerals.ink_of(scale))
+    and labels.add_title(scale.title(), scale.formula, numerals.ink_of(scale))
   if not has_room { fail Refusal.no_room_for_numerals(scale) }
   large = numerals.add_large(scale, ticks, edit labels)
   wanted = style.constants.filter_map(constant => {

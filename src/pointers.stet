@@ -1,15 +1,16 @@
 // Keeps the names of a scale's constants in the order of their pointers, so that no two cross.
 import ./scales { Offset, full_length }
 
-// A pointer runs from its constant's place to its name, in billionths of the scale's length. If the
-// name has moved across a ring's starting mark, `name` is below 0 or above the full length.
-pub data Pointer { place: Offset, name: Int }
+// A pointer runs from its constant's place to its tip, which is at the constant's name. Both are in
+// billionths of the scale's length. A tip that's across a ring's starting mark is below 0 or above
+// the full length.
+pub data Pointer { place: Offset, tip: Int }
 
 // Says whether two pointers cross, with the second taken so many times further around a ring. A
-// straight scale's names stay between its marks, so there that's only ever with no laps.
+// straight scale's tips stay between its marks, so there that's only ever with no laps.
 spec fn cross(a: Pointer, b: Pointer, laps: Int) -> Bool {
-  (place, name) = (b.place + laps * full_length, b.name + laps * full_length)
-  (a.place < place and a.name > name) or (a.place > place and a.name < name)
+  (place, tip) = (b.place + laps * full_length, b.tip + laps * full_length)
+  (a.place < place and a.tip > tip) or (a.place > place and a.tip < tip)
 }
 
 spec fn are_in_order(a: Pointer, b: Pointer) -> Bool {
@@ -23,11 +24,11 @@ pub type Pointers { placed: List<Pointer> }
 
 pub fn Pointers.new() -> Pointers { Pointers { placed: [] } }
 
-// The first and last spots where the name for one more place would cross none of these pointers.
+// The first and last spots where the tip for one more place would cross none of these pointers.
 pub fn Pointers.room_at(self, place: Offset) -> (Int, Int) {
-  claim every name: Int {
-    (result.0 <= name <= result.1)
-      == every other in @placed { are_in_order(Pointer { place, name }, other) }
+  claim every tip: Int {
+    (result.0 <= tip <= result.1)
+      == every other in @placed { are_in_order(Pointer { place, tip }, other) }
   }
 
   var first = Int.min_value(), last = Int.max_value()
@@ -40,24 +41,24 @@ pub fn Pointers.room_at(self, place: Offset) -> (Int, Int) {
   (first, last)
 }
 
-// Going around a ring, a pointer comes both before another place and after it. This gives its name
+// Going around a ring, a pointer comes both before another place and after it. This gives its tip
 // on the nearest lap each way.
 fn Pointer.room_at(self, place: Offset) -> (Int, Int) {
-  claim every name: Int {
-    (result.0 <= name <= result.1) == are_in_order(Pointer { place, name }, self)
+  claim every tip: Int {
+    (result.0 <= tip <= result.1) == are_in_order(Pointer { place, tip }, self)
   }
 
   apart = place - @place
   (back, ahead) = (apart.ceil_div(full_length) - 1, apart.floor_div(full_length) + 1)
-  prove every name: Int {
-    if name < @name + back * full_length { cross(Pointer { place, name }, self, back) }
+  prove every tip: Int {
+    if tip < @tip + back * full_length { cross(Pointer { place, tip }, self, back) }
   }
 
-  prove every name: Int {
-    if name > @name + ahead * full_length { cross(Pointer { place, name }, self, ahead) }
+  prove every tip: Int {
+    if tip > @tip + ahead * full_length { cross(Pointer { place, tip }, self, ahead) }
   }
 
-  (@name + back * full_length, @name + ahead * full_length)
+  (@tip + back * full_length, @tip + ahead * full_length)
 }
 
 pub fn Pointers.add(edit self, pointer: Pointer) {

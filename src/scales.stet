@@ -41,7 +41,7 @@ pub table Scale | curve: Curve  | is_inverted: Bool | formula: Str | purpose: St
   ll3           | :high_power   | false             | "e^x"        | "powers, from e to 22026"
 }
 
-// The name that's printed on a rule, such as CI.
+// What a rule calls the scale, such as CI.
 pub fn Scale.title(self) -> Text { @name.upper_ascii() }
 
 Scale is Shown {
