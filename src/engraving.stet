@@ -1,4 +1,5 @@
 // Draws one scale on its track.
+import ./callouts
 import ./constants { Constant }
 import ./drawings { Part, Pen, Shape }
 import ./grades { Grade }
@@ -8,7 +9,8 @@ import ./numerals
 import ./refusals { Refusal }
 import ./scales { Offset, Scale, full_length }
 import ./sizes { MinGap }
-import ./tracks { Track, label_height }
+import ./tracks { Track }
+import ./warnings
 
 // What all the scales of a rule have in common.
 pub data Style { min_gap: MinGap, constants: List<Constant> = [] }
@@ -24,18 +26,9 @@ pub fn engrave(edit part: Part, scale: Scale, track: Track, style: Style) {
     and labels.add_title(scale.title(), scale.formula, numerals.ink_of(scale))
   if not has_room { fail Refusal.no_room_for_numerals(scale) }
   large = numerals.add_large(scale, ticks, edit labels)
-  wanted = style.constants.filter_map(constant => {
-    (constant.name, scale.place(try constant.offset(scale.curve)))
-  })
-
-  var pointers = List<Shape>()
-  for i, spot in labels.add_constants(wanted) {
-    (name, place) = wanted[i]
-    if spot is some(distance) {
-      pointers.extend(pointer(track, place, distance))
-    } else {
-      part.omissions.push("there's no room for {name} on the {scale.title()} scale")
-    }
+  marked = callouts.add(scale, style.constants, edit labels)
+  for callout in marked {
+    if not callout.is_shown() { part.omissions.push(warnings.no_room(callout.name, scale)) }
   }
 
   small = numerals.add_small(scale, ticks, large, edit labels)
@@ -60,7 +53,7 @@ pub fn engrave(edit part: Part, scale: Scale, track: Track, style: Style) {
   }
 
   if not track.is_on_edge { shapes.push(track.spine_shape()) }
-  shapes.extend(pointers)
+  for callout in marked { shapes.extend(callout.pointer(track)) }
   shapes.extend(labels.shapes)
   part.shapes.push(:group("scale {scale.title()}", shapes))
 }
@@ -68,15 +61,4 @@ pub fn engrave(edit part: Part, scale: Scale, track: Track, style: Style) {
 fn stroke(pen: Pen, track: Track, place: Offset, grade: Grade) -> Shape {
   fraction = tracks.fraction(place)
   :line(pen, track.point(fraction, track.foot()), track.point(fraction, grade.height))
-}
-
-// A constant's pointer starts above the short ticks, so that it isn't counted as one of them. Its
-// top bends toward the name, which may have had to move aside.
-fn pointer(track: Track, place: Offset, name_distance: F64) -> List<Shape> {
-  along = tracks.fraction(place)
-  bend = track.point(along, 3.0)
-  [
-    :line(:pointer, track.point(along, Grade.short.height + 0.2), bend),
-    :line(:pointer, bend, track.point(name_distance / track.lane_length(), label_height - 0.2)),
-  ]
 }

@@ -24,6 +24,10 @@ pub type Pointers { placed: List<Pointer> }
 
 pub fn Pointers.new() -> Pointers { Pointers { placed: [] } }
 
+pub spec fn Pointers.has_room_for(self, pointer: Pointer) -> Bool {
+  every other in @placed { are_in_order(pointer, other) }
+}
+
 // The first and last spots where the tip for one more place would cross none of these pointers.
 pub fn Pointers.room_at(self, place: Offset) -> (Int, Int) {
   claim every tip: Int {
