@@ -6,6 +6,7 @@ import ./labels { Labels }
 import ./pointers { Pointer, Pointers }
 import ./scales { Offset, Scale, full_length }
 import ./tracks { Track, label_height }
+import ./warnings
 
 // How far a name may move from its place, in tenths of a millimeter.
 const max_shift_tenths = 25
@@ -37,7 +38,14 @@ pub fn add(scale: Scale, wanted: [Constant], edit labels: Labels) -> List<Callou
   layout.callouts
 }
 
-pub fn Callout.is_shown(self) -> Bool { @distance is not none }
+// A warning for each constant that's left off.
+pub fn omissions(callouts: [Callout], scale: Scale) -> List<Text> {
+  callouts
+    .filter(callout => not callout.is_shown())
+    .map(callout => warnings.no_room(callout.name, scale))
+}
+
+fn Callout.is_shown(self) -> Bool { @distance is not none }
 
 // A pointer starts above the short ticks, so that it isn't counted as one of them. Its top bends
 // toward the name, which may have had to move aside.

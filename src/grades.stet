@@ -20,7 +20,7 @@ fn grade_of(value: Value, sizes: [Value]) -> Grade {
 }
 
 // A grade for each tick. One that two stretches share gets the taller of its two grades.
-pub fn of_ticks(graduation: Graduation) -> List<Grade> {
+fn of_ticks(graduation: Graduation) -> List<Grade> {
   var grades: List<Grade> = [:short]
   for stretch in graduation.stretches {
     sizes = groupings(stretch.step)
@@ -34,7 +34,16 @@ pub fn of_ticks(graduation: Graduation) -> List<Grade> {
   grades
 }
 
-pub fn taller(a: Grade, b: Grade) -> Grade {
+// A tick with a numeral stands out, so that there's no doubt which one is meant. `large` and
+// `small` are the indexes of the ticks that have one.
+pub fn of_numbered_ticks(graduation: Graduation, large: [Int], small: [Int]) -> List<Grade> {
+  var grades = of_ticks(graduation)
+  for index in large { grades[index] = :tallest }
+  for index in small { grades[index] = taller(grades[index], :medium) }
+  grades
+}
+
+fn taller(a: Grade, b: Grade) -> Grade {
   if a.height > b.height { a } else { b }
 }
 
