@@ -5,7 +5,7 @@ import ./drawings { Part, Pen, Shape }
 import ./grades { Grade }
 import ./graduations { Tick }
 import ./labels { Labels }
-import ./numerals
+import ./numerals { Mark }
 import ./refusals { Refusal }
 import ./scales { Offset, Scale, full_length }
 import ./sizes { MinGap }
@@ -20,7 +20,7 @@ pub fn engrave(edit part: Part, scale: Scale, track: Track, style: Style) {
   lettering = Lettering(scale, graduation.ticks, track, style.constants)
   tick_grades = grades.of_numbered_ticks(graduation, lettering.large, lettering.small)
 
-  var shapes = mark_strokes(scale, graduation.ticks, track)
+  var shapes = mark_strokes(lettering.marks, track)
   shapes.append(tick_strokes(scale, graduation.ticks, tick_grades, track))
   if not track.is_on_edge { shapes.push(track.spine_shape()) }
   for callout in lettering.callouts { shapes.append(callout.pointer(track)) }
@@ -31,26 +31,32 @@ pub fn engrave(edit part: Part, scale: Scale, track: Track, style: Style) {
 }
 
 // All the text of a scale. `large` and `small` are the indexes of the ticks that got a numeral.
-data Lettering { labels: Labels, large: List<Int>, callouts: List<Callout>, small: List<Int> }
+data Lettering {
+  labels: Labels,
+  marks: List<Mark>,
+  large: List<Int>,
+  callouts: List<Callout>,
+  small: List<Int>,
+}
 
 // Labels get their room in this order, so the most needed come first.
 fn Lettering.new(scale: Scale, ticks: [Tick], track: Track, wanted: [Constant]) -> Lettering {
   var labels = Labels.new(track)
-  has_room = numerals.add_ends(scale, ticks, edit labels)
+  marks = numerals.marks_of(scale, ticks, track)
+  has_room = numerals.add_marks(scale, marks, edit labels)
     and labels.add_title(scale.title(), scale.formula, numerals.ink_of(scale))
   if not has_room { fail Refusal.no_room_for_numerals(scale) }
 
   large = numerals.add_large(scale, ticks, edit labels)
   marked = callouts.add(scale, wanted, edit labels)
   small = numerals.add_small(scale, ticks, large, edit labels)
-  Lettering { labels, large, callouts: marked, small }
+  Lettering { labels, marks, large, callouts: marked, small }
 }
 
 // A mark without a numeral is dashed, so that it isn't taken for the nearest round number.
-fn mark_strokes(scale: Scale, ticks: [Tick], track: Track) -> List<Shape> {
-  track.marks().map(place => {
-    is_numbered = numerals.is_mark_numbered(scale, ticks, track, place)
-    stroke(if is_numbered { :tick } else { :dashed_tick }, track, place, :tallest)
+fn mark_strokes(marks: [Mark], track: Track) -> List<Shape> {
+  marks.sorted_by(mark => mark.place).map(mark => {
+    stroke(if mark.numeral is none { :dashed_tick } else { :tick }, track, mark.place, :tallest)
   })
 }
 

@@ -312,7 +312,8 @@ fn expect_dashed_marks(track: Track, scale: Scale, part: Part) {
   for i, place in places { expect is_at(track, dashed[i].1, place) }
 
   // Those are just the marks that have no numeral.
-  for place in track.marks().map(mark => tracks.fraction(mark)) {
+  marks: List<F64> = if track.spine is :ring(_, _) { [0.0] } else { [0.0, 1.0] }
+  for place in marks {
     expect places.has(place) == words_of(shapes).all(words => not is_at(track, words.at, place))
   }
 }

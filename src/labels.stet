@@ -37,22 +37,22 @@ pub fn Labels.distance(self, place: Offset) -> F64 { tracks.fraction(place) * @t
 // Centers the text at a distance from the starting mark. Returns false if there's no room.
 pub fn Labels.add(edit self, text: Str, font: Font, ink: Ink, distance: F64) -> Bool {
   if not (@track.holds(text, font) and @reserve(font.width_of(text), distance)) { return false }
-  if text != "" { @draw(text, font, ink, distance) }
+  @draw(text, font, ink, distance)
   true
 }
 
-// Numbers the marks, of which the first is the one at the scale's low end. A mark whose text is
-// empty still keeps its room, so that it can't seem to have its neighbor's numeral.
-pub fn Labels.add_ends(edit self, ends: [(Offset, Text); 2], ink: Ink) -> Bool {
-  [(low, low_text), (high, high_text)] = ends
-  if @track.spine is :line(_, _) {
-    return @add(low_text, :numeral, ink, @distance(low))
-      and @add(high_text, :numeral, ink, @distance(high))
+// A mark keeps its room even without a numeral, so that it can't seem to have its neighbor's.
+// Returns false if there's no room.
+pub fn Labels.add_at_mark(edit self, numeral: Text?, ink: Ink, place: Offset) -> Bool {
+  (distance, width) = (@distance(place), numeral.map(text => Font.numeral.width_of(text)) else 0.0)
+  has_room = if numeral is some(text) {
+    @add(text, :numeral, ink, distance)
+  } else {
+    @reserve(width, distance)
   }
 
-  // A ring has one numeral for both, which takes room at each end of the lane.
-  text = if low_text != "" { low_text } else { high_text }
-  @add(text, :numeral, ink, 0.0) and @reserve(Font.numeral.width_of(text), @track.lane_length())
+  // A ring's lane begins and ends at its mark, so that takes room at both.
+  has_room and (@track.spine is :line(_, _) or @reserve(width, @track.lane_length()))
 }
 
 // Puts the scale's title before its starting mark. A straight scale has its formula at its end too.

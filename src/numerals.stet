@@ -14,19 +14,26 @@ pub fn ink_of(scale: Scale) -> Ink {
   if scale.is_inverted { :red } else { :black }
 }
 
-// Numbers the two marks, and says whether there was room.
-pub fn add_ends(scale: Scale, ticks: [Tick], edit labels: Labels) -> Bool {
-  low = end_text(scale.curve, ticks, 0) else ""
-  high = end_text(scale.curve, ticks, full_length) else ""
-  labels.add_ends([(scale.place(0), low), (scale.place(full_length), high)], ink_of(scale))
+// A starting or end mark.
+pub data Mark { place: Offset, numeral: Text? }
+
+// The scale's marks, from its low end. A ring has one for both ends, with the numeral of either.
+pub fn marks_of(scale: Scale, ticks: [Tick], track: Track) -> List<Mark> {
+  (low, high) = (end_text(scale.curve, ticks, 0), end_text(scale.curve, ticks, full_length))
+  if track.spine is :ring(_, _) { return [Mark { place: 0, numeral: low else high }] }
+  [
+    Mark { place: scale.place(0), numeral: low },
+    Mark { place: scale.place(full_length), numeral: high },
+  ]
 }
 
-// Says whether the mark at that place has a numeral. A ring's one mark has that of either end.
-pub fn is_mark_numbered(scale: Scale, ticks: [Tick], track: Track, place: Offset) -> Bool {
-  [0, full_length].any(offset => {
-    is_here = track.spine is :ring(_, _) or scale.place(offset) == place
-    is_here and end_text(scale.curve, ticks, offset) is not none
-  })
+// Numbers the marks, and says whether there was room.
+pub fn add_marks(scale: Scale, marks: [Mark], edit labels: Labels) -> Bool {
+  for mark in marks {
+    if not labels.add_at_mark(mark.numeral, ink_of(scale), mark.place) { return false }
+  }
+
+  true
 }
 
 fn end_text(curve: Curve, ticks: [Tick], offset: Int) -> Text? {

@@ -103,8 +103,3 @@ pub fn Track.spine_shape(self) -> Shape {
     :ring(center, radius) => :circle(:spine, center, radius)
   }
 }
-
-// A ring's starting mark is its end mark too.
-pub fn Track.marks(self) -> List<Offset> {
-  if @spine is :ring(_, _) { [0] } else { [0, full_length] }
-}
