@@ -9,6 +9,15 @@ import ./tracks { Track }
 // Small numerals that are closer than this, in millimeters, look like clutter even if they fit.
 const least_spacing = 5.0
 
+// In a row of small numerals, the distance to a tick has to exceed its numeral's width by this
+// much.
+const least_clear_space = 2.0
+
+// The order in which last digits get their turn at the room. 5 is the roundest. Then come
+// 2, 3 and 4, where most scales are roomiest, and then 6 and 8, so that the crowded end can still
+// be read by twos. 1, 7 and 9 only fill in between their neighbors.
+const last_digit_order = "523468179"
+
 // An inverted scale is numbered in red, as a warning that it runs backward.
 pub fn ink_of(scale: Scale) -> Ink {
   if scale.is_inverted { :red } else { :black }
@@ -70,20 +79,21 @@ pub fn add_large(scale: Scale, ticks: [Tick], edit labels: Labels) -> List<Int> 
 fn rank(value: Value) -> (Int, Int) {
   digits = "{value.units}".trim_chars("0")
   if digits == "" or digits == "1" { return (0, 0) }
-  (digits.size, "523468179".find(digits[digits.size - 1]) else panic("the last digit isn't 0"))
+  (digits.size, last_digit_order.find(digits[digits.size - 1]) else panic("the last digit isn't 0"))
 }
+
+// What's written at the tick with that index, or would be.
+data Numeral { index: Int, text: Text }
 
 // Numbers ticks between the large numerals, whose indexes are given. Returns the new indexes.
 pub fn add_small(scale: Scale, ticks: [Tick], large: [Int], edit labels: Labels) -> List<Int> {
   var numbered = List<Int>()
   bounds = [[0], copy large, [ticks.size - 1]].join([])
   for at in 1..bounds.size {
-    (low, high) = (ticks[bounds[at - 1]].value, ticks[bounds[at]].value)
-    for index in small_row(scale, ticks, large, bounds[at - 1], bounds[at], labels) {
-      if large.has(index) { continue }
-      text = small_text(scale.curve, ticks[index].value, low, high)
-      distance = labels.distance(scale.place(ticks[index].offset))
-      if labels.add(text, :small, ink_of(scale), distance) { numbered.push(index) }
+    for numeral in small_row(scale.curve, ticks, large, bounds[at - 1], bounds[at], labels) {
+      if large.has(numeral.index) { continue }
+      distance = labels.distance(scale.place(ticks[numeral.index].offset))
+      if labels.add(numeral.text, :small, ink_of(scale), distance) { numbered.push(numeral.index) }
     }
   }
 
@@ -91,44 +101,58 @@ pub fn add_small(scale: Scale, ticks: [Tick], large: [Int], edit labels: Labels)
 }
 
 // The finest row of ones or fives, from one index to another, that has a tick at each of its values
-// and room for the numeral at each tick.
+// and room for the numeral at each tick. It includes any large numerals that are in step with it.
 fn small_row(
-  scale: Scale,
+  curve: Curve,
   ticks: [Tick],
   large: [Int],
   first: Int,
   last: Int,
   labels: Labels,
-) -> List<Int> {
-  for size in stretches.ones_and_fives() {
-    var row = List<Int>()
-    for index in first..=last {
-      if ticks[index].value % size == 0 { row.push(index) }
-    }
+) -> List<Numeral> {
+  for step in stretches.ones_and_fives() {
+    row = row_by(step, ticks, first, last, labels, index => {
+      value = ticks[index].value
+      if large.has(index) { return large_text(curve, value) }
+      small_text(curve, value, ticks[first].value, ticks[last].value)
+    }) else continue
 
-    var is_even_and_roomy = true
-    for at in 1..row.size {
-      (before, tick) = (ticks[row[at - 1]], ticks[row[at]])
-      text = if large.has(row[at]) {
-        large_text(scale.curve, tick.value)
-      } else {
-        small_text(scale.curve, tick.value, ticks[first].value, ticks[last].value)
-      }
-
-      room = labels.distance(tick.offset - before.offset)
-      if tick.value - before.value != size
-          or room < max(least_spacing, Font.small.width_of(text) + 2.0) {
-        is_even_and_roomy = false
-        break
-      }
-    }
-
-    if is_even_and_roomy {
-      return if row.size > 1 { row } else { [] }
-    }
+    return if row.size > 1 { row } else { [] }
   }
 
   []
+}
+
+// A numeral for each tick that's a multiple of the step. Returns none if a multiple between two of
+// them has no tick, or if one is too close to the one before.
+fn row_by(
+  step: Value,
+  ticks: [Tick],
+  first: Int,
+  last: Int,
+  labels: Labels,
+  text_at: fn(Int) -> Text,
+) -> List<Numeral>? {
+  var row = List<Numeral>()
+  for index in first..=last {
+    tick = ticks[index]
+    if tick.value % step != 0 { continue }
+    text = text_at(index)
+    if row.last() is some(previous) {
+      before = ticks[previous.index]
+      room = labels.distance(tick.offset - before.offset)
+      if tick.value - before.value != step or room < room_needed(text) { return none }
+    }
+
+    row.push(Numeral { index, text })
+  }
+
+  row
+}
+
+// Even a large numeral that ends a row is measured at the small size.
+fn room_needed(text: Str) -> F64 {
+  max(least_spacing, Font.small.width_of(text) + least_clear_space)
 }
 
 // K has room for little more than a digit, so of its large numerals only powers of ten are in full.
