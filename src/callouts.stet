@@ -120,16 +120,15 @@ fn Layout.spots_for(self, place: Offset) -> List<Spot> {
   claim every spot in result { @pointers.has_room_for(spot.pointer) }
 
   track = @labels.track
+  (own_distance, length) = (@labels.distance(place), track.lane_length())
   (first, last) = @pointers.room_at(place)
   var spots = List<Spot>()
+  spots.reserve(shifts.size)
   for shift in shifts {
-    // Across a ring's starting mark, the tip counts on, while the distance starts again.
-    reach = @labels.distance(place) + shift
-    distance = track.on_lane(reach) else continue
-    tip = billionths(reach / track.lane_length())
-    if first <= tip <= last {
-      spots.push(Spot { distance, pointer: Pointer { place, tip } })
-    }
+    // Across a ring's starting mark, the distance starts again, but the tip counts on.
+    distance = track.on_lane(own_distance + shift) else continue
+    pointer = Pointer { place, tip: billionths((own_distance + shift) / length) }
+    if first <= pointer.tip <= last { spots.push(Spot { distance, pointer }) }
   }
 
   spots

@@ -9,13 +9,12 @@ import ./tracks { Track }
 // Small numerals that are closer than this, in millimeters, look like clutter even if they fit.
 const least_spacing = 5.0
 
-// In a row of small numerals, the distance to a tick has to exceed its numeral's width by this
-// much.
+// A tick in a row of small numerals needs this much more room than its numeral is wide.
 const least_clear_space = 2.0
 
-// The order in which last digits get their turn at the room. 5 is the roundest. Then come
-// 2, 3 and 4, where most scales are roomiest, and then 6 and 8, so that the crowded end can still
-// be read by twos. 1, 7 and 9 only fill in between their neighbors.
+// The order in which numbers with as many digits get their turn, by their last one. 5 is the
+// roundest. Then come 2, 3 and 4, where most scales are roomiest, and then 6 and 8, so that the
+// crowded end can still be read by twos. 1, 7 and 9 only fill in between their neighbors.
 const last_digit_order = "523468179"
 
 // An inverted scale is numbered in red, as a warning that it runs backward.
@@ -110,49 +109,58 @@ fn small_row(
   last: Int,
   labels: Labels,
 ) -> List<Numeral> {
+  (low, high) = (ticks[first].value, ticks[last].value)
   for step in stretches.ones_and_fives() {
-    row = row_by(step, ticks, first, last, labels, index => {
+    indexes = spaced_multiples(step, ticks, first, last, labels) else continue
+    if indexes.size < 2 { return [] }
+    row = indexes.map(index => {
       value = ticks[index].value
-      if large.has(index) { return large_text(curve, value) }
-      small_text(curve, value, ticks[first].value, ticks[last].value)
-    }) else continue
+      text = if large.has(index) {
+        large_text(curve, value)
+      } else {
+        small_text(curve, value, low, high)
+      }
 
-    return if row.size > 1 { row } else { [] }
+      Numeral { index, text }
+    })
+
+    if is_roomy(row, ticks, labels) { return row }
   }
 
   []
 }
 
-// A numeral for each tick that's a multiple of the step. Returns none if a multiple between two of
-// them has no tick, or if one is too close to the one before.
-fn row_by(
+// The indexes of the ticks that are multiples of the step. Returns none if a multiple between two
+// of them has no tick, or if two are too close for any numerals.
+fn spaced_multiples(
   step: Value,
   ticks: [Tick],
   first: Int,
   last: Int,
   labels: Labels,
-  text_at: fn(Int) -> Text,
-) -> List<Numeral>? {
-  var row = List<Numeral>()
+) -> List<Int>? {
+  var indexes = List<Int>()
   for index in first..=last {
     tick = ticks[index]
     if tick.value % step != 0 { continue }
-    text = text_at(index)
-    if row.last() is some(previous) {
-      before = ticks[previous.index]
-      room = labels.distance(tick.offset - before.offset)
-      if tick.value - before.value != step or room < room_needed(text) { return none }
+    if indexes.last() is some(previous) {
+      before = ticks[previous]
+      if tick.value - before.value != step { return none }
+      if labels.distance(tick.offset - before.offset) < least_spacing { return none }
     }
 
-    row.push(Numeral { index, text })
+    indexes.push(index)
   }
 
-  row
+  indexes
 }
 
 // Even a large numeral that ends a row is measured at the small size.
-fn room_needed(text: Str) -> F64 {
-  max(least_spacing, Font.small.width_of(text) + least_clear_space)
+fn is_roomy(row: [Numeral], ticks: [Tick], labels: Labels) -> Bool {
+  every at in 1..row.size {
+    room = labels.distance(ticks[row[at].index].offset - ticks[row[at - 1].index].offset)
+    room >= Font.small.width_of(row[at].text) + least_clear_space
+  }
 }
 
 // K has room for little more than a digit, so of its large numerals only powers of ten are in full.
