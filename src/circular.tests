@@ -2,13 +2,15 @@ import math { tau }
 import ./constants { Known }
 import ./drawings { Pen }
 import ./inspection {
-  bands_of, expect_rows, expect_within_bounds, is_close, lines_of, shapes_of, ticks_of, words_of,
+  bands_of, distance, expect_rows, expect_within_bounds, is_close, lines_of, shapes_of, ticks_of,
+  words_of,
 }
 
 type UsualDiameter = sizes.Mm where 70 <= it <= 400
 type UsualGap = sizes.Mm where 0.3 <= it <= 2
 
-const usual = Rule {
+// A little larger than the usual wheel, with its scales but no constants.
+const roomy = Rule {
   diameter: 150,
   style: Style { min_gap: 0.5 },
   base: [:l, :a, :d],
@@ -20,8 +22,6 @@ fn polar(part: Part, point: Point) -> (F64, F64) {
   (x, y) = (point.x - part.width / 2.0, part.height / 2.0 - point.y)
   ((x.atan2(y) / tau).floor_mod(1.0), x.hypot(y))
 }
-
-fn distance(a: Point, b: Point) -> F64 { (a.x - b.x).hypot(a.y - b.y) }
 
 test "on either disc, a scale starts at the top, and keeps the gap all the way around" (
   scale: Scale,
@@ -60,7 +60,7 @@ test "no two labels overlap, even across the starting mark" (
 }
 
 test "the facing scales meet at the dial's edge, and agree on where 2 is" {
-  [base, dial, ..] = usual.cards() else panic("a rule has a base and a dial")
+  [base, dial, ..] = roomy.cards() else panic("a rule has a base and a dial")
   expect base.width == 150.0
   expect is_close(polar(base, ticks_of(base, :d)[0].1).1 - 3.3, dial.width / 2.0)
   expect is_close(polar(dial, ticks_of(dial, :c)[0].1).1 + 3.3, dial.width / 2.0)
@@ -113,7 +113,7 @@ test "on a wheel, each scale has a ring of its own, in order, where it can be se
 }
 
 test "the two ends of a scale share one numeral" {
-  dial = usual.cards()[1]
+  dial = roomy.cards()[1]
   for (scale, text) in [(Scale.c, "1"), (Scale.ci, "1"), (Scale.s, "90")] {
     at_top =
       words_of(shapes_of(dial, scale)).filter(words => words.turn == 0.0 or words.turn == 1.0)
@@ -122,12 +122,12 @@ test "the two ends of a scale share one numeral" {
 }
 
 test "scales that would reach the fastener are refused, with a diameter that will do" {
-  expect Rule { ..usual, diameter: 99.999 }.cards() fails :too_many_rings(_)
-  expect Rule { ..usual, diameter: 100 }.cards().size >= 2
+  expect Rule { ..roomy, diameter: 99.999 }.cards() fails :too_many_rings(_)
+  expect Rule { ..roomy, diameter: 100 }.cards().size >= 2
 }
 
 test "the usual scales fit in 100 mm, and any innermost scale clears a 14 mm fastener" {
-  rule = Rule { ..usual, diameter: 100, dial: [:c, :ci, each(Scale.all)] }
+  rule = Rule { ..roomy, diameter: 100, dial: [:c, :ci, each(Scale.all)] }
   expect Rule { ..rule, diameter: 99.999 }.cards() fails :too_many_rings(_)
   dial = rule.cards()[1]
   rings = bands_of(dial, point => polar(dial, point).1)
@@ -136,11 +136,11 @@ test "the usual scales fit in 100 mm, and any innermost scale clears a 14 mm fas
 }
 
 test "a gap that's wider than the ring is refused" {
-  expect Rule { ..usual, style: Style { min_gap: 200 } }.cards() fails :too_crowded(_)
+  expect Rule { ..roomy, style: Style { min_gap: 200 } }.cards() fails :too_crowded(_)
 }
 
 test "the cursor has an edge in line with its pivot, that crosses every ring" {
-  cursor = usual.cards()[2]
+  cursor = roomy.cards()[2]
   :circle(_, pivot_at, _) = cursor.shapes[0] else panic("the pivot is drawn first")
   expect lines_of(cursor.shapes, :cut).any(((inner, outer)) => {
     inner.x == pivot_at.x

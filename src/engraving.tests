@@ -1,7 +1,8 @@
 import ./constants { Known }
 import ./drawings { Font, Point, Words }
 import ./inspection {
-  along, are_apart, corners, height, is_at, is_close, lines_of, shapes_of, ticks_in, words_of,
+  ahead, along, are_apart, between, corners, height, is_at, is_close, lines_of, shapes_of, ticks_in,
+  words_of,
 }
 import ./scales { Value }
 import ./sizes { Extent }
@@ -425,24 +426,15 @@ test "a ring's name stays if it has no other spot, and the constant is left off"
   expect full.omissions.has("there's no room for g on the DI scale")
 }
 
-// How far apart two places are along the labels, in millimeters. On a ring, it's the shorter way.
-fn between(track: Track, a: F64, b: F64) -> F64 { ahead(track, a, b).abs() }
-
-// The same, but it's negative if the first place comes before the second.
-fn ahead(track: Track, a: F64, b: F64) -> F64 {
-  turns = if track.spine is :ring(_, _) { (a - b).round() } else { 0.0 }
-  (a - b - turns) * track.lane_length()
-}
-
 // Within 6 mm, in tenths of one.
-type Nearby = Int where -60 <= it <= 60
+type Tenths = Int where -60 <= it <= 60
 type Digit = Int where 1 <= it <= 9
 
 test "a constant is left off only if every spot within 2.5 mm of it is taken" (
   sample: Sample,
   scale: Carrier,
   digit: Digit,
-  nearby: Nearby,
+  nearby: Tenths,
 ) {
   // Room is scarcest beside a numeral, and most of all at the marks.
   track = sample.track()
@@ -509,7 +501,8 @@ test "two constants on either side of a ring's starting mark keep their order" {
 }
 
 // Within 3 mm, in twentieths of one.
-type Huddle = List<Nearby> where 2 <= it.size <= 6
+type Twentieths = Int where -60 <= it <= 60
+type Huddle = List<Twentieths> where 2 <= it.size <= 6
 
 test "on any track, names are in the order of their pointers, and no two pointers cross" (
   sample: Sample,

@@ -1,7 +1,7 @@
 import ./circular
 import ./constants { Known }
 import ./engraving { Style }
-import ./inspection { is_close, lines_of, points_of, shapes_of, ticks_of }
+import ./inspection { distance, is_close, lines_of, points_of, shapes_of, ticks_of }
 import ./scales { Scale }
 import ./sizes
 import ./straight
@@ -25,8 +25,6 @@ fn at_plain_size(part: Part, times: Several) -> Part {
   expect factor == F64(times)
   Part { ..part, width: part.width / factor, height: part.height / factor, shapes }
 }
-
-fn distance(a: Point, b: Point) -> F64 { (a.x - b.x).hypot(a.y - b.y) }
 
 // It's 0 or less for a point on the card.
 fn distance_outside(part: Part, point: Point) -> F64 {

@@ -32,6 +32,8 @@ pub fn ticks_of(part: Part, scale: Scale) -> List<(Point, Point)> {
 
 pub fn is_close(a: F64, b: F64) -> Bool { (a - b).abs() < 0.000001 }
 
+pub fn distance(a: Point, b: Point) -> F64 { (a.x - b.x).hypot(a.y - b.y) }
+
 pub fn words_of(shapes: [Shape]) -> List<Words> {
   shapes.filter_map(shape => if shape is :words(words) { words } else { none })
 }
@@ -61,6 +63,15 @@ pub fn height(track: Track, point: Point) -> F64 {
 pub fn is_at(track: Track, point: Point, fraction: F64) -> Bool {
   miss = (along(track, point) - fraction).abs()
   miss < 2e-9 or (track.spine is :ring(_, _) and miss > 1.0 - 2e-9)
+}
+
+// How far apart two places are along the labels, in millimeters. On a ring, it's the shorter way.
+pub fn between(track: Track, a: F64, b: F64) -> F64 { ahead(track, a, b).abs() }
+
+// The same, but it's negative if the first place comes before the second.
+pub fn ahead(track: Track, a: F64, b: F64) -> F64 {
+  turns = if track.spine is :ring(_, _) { (a - b).round() } else { 0.0 }
+  (a - b - turns) * track.lane_length()
 }
 
 // The corners of the box that text takes, as wide as it's estimated and as tall as its capitals.

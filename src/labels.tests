@@ -2,7 +2,7 @@
 import ./constants { Constant }
 import ./drawings { Part, Point }
 import ./engraving { Style }
-import ./inspection { along, shapes_of, words_of }
+import ./inspection { ahead, along, between, shapes_of, words_of }
 import ./scales { Scale }
 import ./sizes
 import ./tracks { Side }
@@ -20,7 +20,7 @@ type Wishes = List<(Nearby, Letters)> where 1 <= it.size <= 5
 // A ring, with constants that crowd around its name.
 data Crowd { scale: Carrier, radius: Radius, side: Side, wishes: Wishes }
 
-// The middle of a label and its width, in millimeters along the ring.
+// The middle of a label, as a part of the way around the ring, and its width in millimeters.
 data Box { at: F64, width: F64 }
 
 fn Crowd.track(self) -> Track {
@@ -36,7 +36,7 @@ fn Crowd.spots_for(self, index: Int) -> List<Box> {
   width = Font.constant.width_of(@name_of(index))
   List
     .filled_by(51, i => if i % 2 == 0 { -i / 2 } else { (i + 1) / 2 })
-    .map(shift => Box { at: F64(@wishes[index].0 + shift) / 10.0, width })
+    .map(shift => Box { at: F64(@wishes[index].0 + shift) / 10.0 / @length(), width })
 }
 
 // The ring's labels, if it's given the first so many of the constants.
@@ -58,14 +58,9 @@ fn Crowd.drawn(self, count: Int) -> List<Words> {
 
 fn Crowd.boxes(self, row: [Words], font: Font) -> List<Box> {
   row.filter(words => words.font == font).map(words => {
-    Box { at: along(@track(), words.at) * @length(), width: font.width_of(words.text) }
+    Box { at: along(@track(), words.at), width: font.width_of(words.text) }
   })
 }
-
-// How far the first is clockwise from the second, the shorter way around.
-fn Crowd.ahead(self, a: F64, b: F64) -> F64 { a - b - ((a - b) / @length()).round() * @length() }
-
-fn Crowd.between(self, a: F64, b: F64) -> F64 { @ahead(a, b).abs() }
 
 // Says whether a spot for the next constant is in order with the names of those before it, of which
 // some may have been left off.
@@ -73,7 +68,8 @@ fn Crowd.is_in_order(self, spot: Box, earlier: [Box?]) -> Bool {
   for i, name in earlier {
     other = name else continue
     pointers_apart = F64(@wishes[earlier.size].0 - @wishes[i].0)
-    if pointers_apart * (@ahead(spot.at, 0.0) - @ahead(other.at, 0.0)) < 0.0 { return false }
+    names_apart = ahead(@track(), spot.at, 0.0) - ahead(@track(), other.at, 0.0)
+    if pointers_apart * names_apart < 0.0 { return false }
   }
 
   true
@@ -84,16 +80,17 @@ const surely_apart = 0.602
 const barely_apart = 0.598
 
 fn Crowd.is_free(self, box: Box, taken: [Box], space: F64 = surely_apart) -> Bool {
-  taken.all(other => @between(box.at, other.at) >= (box.width + other.width) / 2.0 + space)
+  taken.all(other => between(@track(), box.at, other.at) >= (box.width + other.width) / 2.0 + space)
 }
 
 // How near the mark the ring's name could be, found by trying every twentieth of a millimeter.
 fn Crowd.nearest_for_name(self, taken: [Box]) -> F64? {
   width = Font.title.width_of(@scale.title())
-  var at = 0.0
-  while at <= @length() / 2.0 {
-    if @is_free(Box { at, width }, taken) or @is_free(Box { at: -at, width }, taken) { return at }
-    at += 0.05
+  var mm = 0.0
+  while mm <= @length() / 2.0 {
+    at = mm / @length()
+    if @is_free(Box { at, width }, taken) or @is_free(Box { at: -at, width }, taken) { return mm }
+    mm += 0.05
   }
 
   none
@@ -151,7 +148,7 @@ fn expect_fair_shares(crowd: Crowd) {
     expect not crowd.is_free(usual, marked)
     expect not are_held or crowd.with_every_constant(large + [usual]) is none
     if crowd.nearest_for_name(large + marked) is some(nearest) {
-      expect crowd.between(name.at, 0.0) <= nearest
+      expect between(crowd.track(), name.at, 0.0) <= nearest
     }
   }
 }

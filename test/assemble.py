@@ -13,11 +13,7 @@ import tempfile
 import xml.etree.ElementTree as ET
 from collections import Counter
 
-from formulas import ALL, ROUNDING, SVG, run
-
-
-def numbers(text):
-    return [float(word) for word in re.findall(r"-?[\d.]+", text)]
+from formulas import ALL, ROUNDING, SVG, numbers, run
 
 
 def ink_of(group):

@@ -1,17 +1,12 @@
 #!/usr/bin/env python3
 """Lays $PROGRAM's enlarged rules over photocopies of its plain ones. A point is x + yj."""
 import random
-import re
 import subprocess
 import xml.etree.ElementTree as ET
 
-from formulas import ALL, ON_D, ROUNDING, SVG, run
+from formulas import ALL, ON_D, ROUNDING, SVG, numbers, run
 
 SIZES = {"x", "y", "cx", "cy", "r", "font-size", "stroke-width", "stroke-dasharray"}
-
-
-def numbers(text):
-    return [float(word) for word in re.findall(r"-?[\d.]+", text)]
 
 
 def ends_of(path):

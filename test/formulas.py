@@ -1,6 +1,7 @@
-"""What the scripts share: a way to run $PROGRAM, and the scales' formulas, written afresh."""
+"""What the scripts share: ways to run $PROGRAM and read its numbers, and the scales' formulas, written afresh."""
 import math
 import os
+import re
 import subprocess
 
 SVG = "{http://www.w3.org/2000/svg}"
@@ -29,6 +30,10 @@ ALL = ",".join(ON_D)
 def run(*arguments, stderr=None):
     command = [os.environ["PROGRAM"], *map(str, arguments)]
     return subprocess.run(command, check=True, stdout=subprocess.PIPE, stderr=stderr, encoding="utf-8").stdout
+
+
+def numbers(text):
+    return [float(word) for word in re.findall(r"-?[\d.]+", text)]
 
 
 def along(scale, value):
