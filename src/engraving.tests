@@ -4,74 +4,13 @@ import ./inspection {
   ahead, along, are_apart, between, corners, height, is_at, is_close, lines_of, shapes_of, ticks_in,
   words_of,
 }
+import ./samples {
+  Carrier, Hundredths, Sample, UsualGap, UsualLength, engraved, engraved_on, engraved_part,
+  left_to_right, line, read_out, ring, rising_numerals,
+}
 import ./scales { Value }
 import ./sizes { Extent }
 import ./tracks { Side }
-
-type UsualLength = sizes.Mm where 100 <= it <= 1000
-type UsualGap = sizes.Mm where 0.3 <= it <= 2
-
-fn line(length: Extent, side: Side = :above) -> Track {
-  Track { spine: :line(Point { x: 0.0, y: 0.0 }, length), side, is_on_edge: false }
-}
-
-fn ring(radius: F64, side: Side) -> Track {
-  Track { spine: :ring(Point { x: 30.0, y: 40.0 }, radius), side, is_on_edge: false }
-}
-
-fn engraved_on(track: Track, scale: Scale, style: Style) -> Part {
-  var part = Part { name: "part", width: 0.0, height: 0.0, shapes: [] }
-  engrave(edit part, scale, track, style)
-  part
-}
-
-fn engraved_part(scale: Scale, length: Extent, style: Style) -> Part {
-  engraved_on(line(length), scale, style)
-}
-
-type Length = sizes.Mm where 1 <= it <= 300
-
-// No ring of a rule is smaller, since it would reach the fastener.
-type Radius = sizes.Mm where 13 <= it <= 80
-type Form = straight(Length) | round(Radius)
-type Thousandths = Int where 2 <= it <= 100
-
-// A track from tiny to roomy. Its gap is a share of its length, so that a wide one is as likely to
-// be accepted on a short track as on a long one.
-data Sample { scale: Scale, form: Form, side: Side, is_on_edge: Bool, gap_share: Thousandths }
-
-fn Sample.track(self) -> Track {
-  track = match @form {
-    :straight(length) => line(length, @side)
-    :round(radius) => ring(F64(radius), @side)
-  }
-
-  Track { ..track, is_on_edge: @is_on_edge }
-}
-
-fn Sample.min_gap(self) -> MinGap {
-  length = match @form {
-    :straight(length) => length.units
-    :round(radius) => 6 * radius.units
-  }
-
-  sizes.Mm.units(max(length * @gap_share / 1000, 200))
-}
-
-// Returns none if the scale is refused.
-fn Sample.engraved(self, constants: List<Constant> = []) -> Part? {
-  engraved_on(@track(), @scale, Style { min_gap: @min_gap(), constants }) catch _ { none }
-}
-
-fn engraved(scale: Scale, length: Extent, min_gap: MinGap = 0.5) -> List<Shape> {
-  shapes_of(engraved_part(scale, length, Style { min_gap }), scale)
-}
-
-fn left_to_right(shapes: [Shape]) -> List<Words> { words_of(shapes).sorted_by(words => words.at.x) }
-
-fn read_out(scale: Scale, length: Extent, min_gap: MinGap = 0.5) -> Text {
-  left_to_right(engraved(scale, length, min_gap)).map(words => words.text).join(" ")
-}
 
 test "numerals are shortened" {
   expect read_out(:c, 250)
@@ -196,17 +135,6 @@ test "each numeral, as it's read, stands at a tick for that value" (
     expect is_close(words.at.x, F64(scale.place(offset)) / 1e9 * F64(length))
     if words.font is :numeral { previous = value }
   }
-}
-
-// The numerals from the scale's low end to its high end, after any at the top of a ring.
-fn rising_numerals(track: Track, scale: Scale, shapes: [Shape]) -> List<Words> {
-  words_of(shapes)
-    .filter(words => words.font is :numeral | :small and words.text != scale.formula)
-    .sorted_by(words => {
-      place = along(track, words.at)
-      is_on_top = track.spine is :ring(_, _) and place == 0.0
-      if scale.is_inverted and not is_on_top { 1.0 - place } else { place }
-    })
 }
 
 fn expect_true_numerals(track: Track, scale: Scale, part: Part) {
@@ -348,10 +276,6 @@ test "a constant's pointer stays at its value, even if its name has to move asid
   }
 }
 
-// From 1 to just under 100, which is all of A, and twice over C.
-type Hundredths = Int where 100 <= it < 10_000
-type Carrier = Scale where it is :c | :d | :ci | :di | :a | :b
-
 test "on any track, a pointer is at its constant's value, and leads to its name" (
   sample: Sample,
   scale: Carrier,
@@ -460,10 +384,10 @@ test "a constant is left off only if every spot within 2.5 mm of it is taken" (
 }
 
 // Two lines cross if each has the other's ends on its two sides. Touching doesn't count.
-fn cross(a: (Point, Point), b: (Point, Point)) -> Bool { separates(a, b) and separates(b, a) }
+fn intersect(a: (Point, Point), b: (Point, Point)) -> Bool { separates(a, b) and separates(b, a) }
 
-fn separates(line: (Point, Point), other: (Point, Point)) -> Bool {
-  (start, end) = line
+fn separates(one: (Point, Point), other: (Point, Point)) -> Bool {
+  (start, end) = one
   sides = [other.0, other.1].map(point => {
     (end.x - start.x) * (point.y - start.y) - (end.y - start.y) * (point.x - start.x)
   })
@@ -473,7 +397,7 @@ fn separates(line: (Point, Point), other: (Point, Point)) -> Bool {
 
 fn expect_orderly_pointers(track: Track, shapes: [Shape]) {
   lines = lines_of(shapes, :pointer)
-  for i, line in lines { expect lines[..i].all(other => not cross(line, other)) }
+  for i, one in lines { expect lines[..i].all(other => not intersect(one, other)) }
 
   names = words_of(shapes).filter(words => words.font is :constant)
   expect lines.size == 2 * names.size

@@ -1,13 +1,11 @@
 // How a ring's name and its constants share the room, judged by the labels as they were drawn.
 import ./constants { Constant }
-import ./drawings { Part, Point }
 import ./engraving { Style }
 import ./inspection { ahead, along, between, shapes_of, words_of }
+import ./samples { Carrier, engraved_on, ring }
 import ./scales { Scale }
 import ./sizes
 import ./tracks { Side }
-
-type Carrier = Scale where it is :c | :d | :ci | :di | :a | :b
 
 // No ring of a rule is smaller, since it would reach the fastener.
 type Radius = sizes.Mm where 13 <= it <= 60
@@ -23,9 +21,7 @@ data Crowd { scale: Carrier, radius: Radius, side: Side, wishes: Wishes }
 // The middle of a label, as a part of the way around the ring, and its width in millimeters.
 data Box { at: F64, width: F64 }
 
-fn Crowd.track(self) -> Track {
-  Track { spine: :ring(Point { x: 0.0, y: 0.0 }, F64(@radius)), side: @side, is_on_edge: false }
-}
+fn Crowd.track(self) -> Track { ring(F64(@radius), @side) }
 
 fn Crowd.length(self) -> F64 { @track().lane_length() }
 
@@ -47,8 +43,7 @@ fn Crowd.drawn(self, count: Int) -> List<Words> {
     Constant { name: @name_of(i), value: base.pow(if @scale.is_inverted { -place } else { place }) }
   })
 
-  var part = Part { name: "part", width: 0.0, height: 0.0, shapes: [] }
-  engraving.engrave(edit part, @scale, @track(), Style { min_gap: 1.5, constants })
+  part = engraved_on(@track(), @scale, Style { min_gap: 1.5, constants })
   row = words_of(shapes_of(part, @scale))
   missing = constants.filter(constant => row.all(words => words.text != constant.name))
   expect part.omissions
