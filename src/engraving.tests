@@ -5,8 +5,8 @@ import ./inspection {
   words_of,
 }
 import ./samples {
-  Carrier, Hundredths, Sample, UsualGap, UsualLength, engraved, engraved_on, engraved_part,
-  left_to_right, line, read_out, ring, rising_numerals,
+  Carrier, Hundredths, Sample, UsualGap, UsualLength, engraved, engraved_on, engraved_part, line,
+  read_out, ring, rising_numerals,
 }
 import ./scales { Value }
 import ./sizes { Extent }
@@ -53,16 +53,6 @@ test "a scale that's too short for the numerals at its ends is refused" {
   expect engraved(:l, 2) fails :no_room_for_numerals(:l)
 }
 
-test "no two labels overlap" (scale: Scale, length: UsualLength, min_gap: UsualGap) {
-  style = Style { min_gap, constants: Known.all.map(known => known.constant()) }
-  row = left_to_right(shapes_of(engraved_part(scale, length, style), scale))
-  for i in 1..row.size {
-    (left, right) = (row[i - 1], row[i])
-    widths = left.font.width_of(left.text) + right.font.width_of(right.text)
-    expect right.at.x - left.at.x > widths / 2.0
-  }
-}
-
 fn expect_tidy_labels(track: Track, shapes: [Shape]) {
   row = words_of(shapes)
   for i, words in row {
@@ -79,6 +69,15 @@ fn expect_tidy_labels(track: Track, shapes: [Shape]) {
     rise = height(track, top) - height(track, words.at)
     expect is_close(if track.side is :above { rise } else { -rise }, words.font.cap_height())
   }
+}
+
+test "on a scale of up to a meter, the labels are tidy with all the known constants" (
+  scale: Scale,
+  length: UsualLength,
+  min_gap: UsualGap,
+) {
+  style = Style { min_gap, constants: Known.all.map(known => known.constant()) }
+  expect_tidy_labels(line(length), shapes_of(engraved_part(scale, length, style), scale))
 }
 
 type NameSize = Int where 1 <= it <= 30
@@ -115,28 +114,6 @@ fn read_numeral(scale: Scale, words: Words, previous: Value) -> Value? {
   value * if previous >= 100 { 100 } else if previous >= 10 { 10 } else { 1 }
 }
 
-test "each numeral, as it's read, stands at a tick for that value" (
-  scale: Scale,
-  length: UsualLength,
-  min_gap: UsualGap,
-) {
-  shapes = engraved(scale, length, min_gap)
-  feet = ticks_in(shapes).map(((foot, _)) => foot.x)
-  row = left_to_right(shapes)
-  var rising = copy row[1..row.size - 1], previous: Value = 0
-  if scale.is_inverted { rising.reverse() }
-
-  expect rising.size >= 5
-  for words in rising {
-    expect feet.any(x => is_close(x, words.at.x))
-    if words.text == "e" { continue }
-    value = read_numeral(scale, words, previous) else panic("it's a number")
-    offset = scale.curve.offset(value) else panic("it's on the scale")
-    expect is_close(words.at.x, F64(scale.place(offset)) / 1e9 * F64(length))
-    if words.font is :numeral { previous = value }
-  }
-}
-
 fn expect_true_numerals(track: Track, scale: Scale, part: Part) {
   shapes = shapes_of(part, scale)
   tips = ticks_in(shapes).map(((_, tip)) => tip)
@@ -154,6 +131,16 @@ fn expect_true_numerals(track: Track, scale: Scale, part: Part) {
     expect is_at(track, words.at, place) and tips.any(tip => is_at(track, tip, place))
     if words.font is :numeral and offset < full_length { previous = value else 0 }
   }
+}
+
+test "a scale of up to a meter has five numerals or more, and each reads as its tick's value" (
+  scale: Scale,
+  length: UsualLength,
+  min_gap: UsualGap,
+) {
+  part = engraved_part(scale, length, Style { min_gap })
+  expect rising_numerals(line(length), scale, shapes_of(part, scale)).size >= 5
+  expect_true_numerals(line(length), scale, part)
 }
 
 test "on a ring or a cramped scale too, each numeral reads as its tick's value" (sample: Sample) {

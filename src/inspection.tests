@@ -84,7 +84,7 @@ pub fn corners(words: Words) -> List<Point> {
   })
 }
 
-// Two boxes are apart if a side of one has all of the other beyond it.
+// Two boxes are apart if a side of one has all of the other beyond it. Touching isn't apart.
 pub fn are_apart(a: Words, b: Words) -> Bool {
   is_beyond_a_side(corners(a), corners(b)) or is_beyond_a_side(corners(b), corners(a))
 }
@@ -93,7 +93,7 @@ fn is_beyond_a_side(box: [Point], others: [Point]) -> Bool {
   for i, start in box {
     end = box[(i + 1) % box.size]
     (dx, dy) = (end.x - start.x, end.y - start.y)
-    if others.all(point => dx * (point.y - start.y) - dy * (point.x - start.x) > -1e-9) {
+    if others.all(point => dx * (point.y - start.y) - dy * (point.x - start.x) > 1e-9) {
       return true
     }
   }

@@ -72,12 +72,11 @@ pub fn Sample.engraved(self, constants: List<Constant> = []) -> Part? {
   engraved_on(@track(), @scale, Style { min_gap: @min_gap(), constants }) catch _ { none }
 }
 
-pub fn left_to_right(shapes: [Shape]) -> List<Words> {
-  words_of(shapes).sorted_by(words => words.at.x)
-}
-
 pub fn read_out(scale: Scale, length: Extent, min_gap: MinGap = 0.5) -> Text {
-  left_to_right(engraved(scale, length, min_gap)).map(words => words.text).join(" ")
+  words_of(engraved(scale, length, min_gap))
+    .sorted_by(words => words.at.x)
+    .map(words => words.text)
+    .join(" ")
 }
 
 // The numerals from the scale's low end to its high end, after any at the top of a ring.
