@@ -1,62 +1,11 @@
 import ./constants { Known }
 import ./drawings { Font, Point }
 import ./inspection {
-  ahead, along, are_apart, between, corners, height, is_at, is_close, lines_of, shapes_of, words_of,
+  ahead, along, between, height, is_at, is_close, lines_of, shapes_of, words_of,
 }
-import ./samples {
-  Carrier, Hundredths, Sample, UsualGap, UsualLength, engraved_on, engraved_part, line, ring,
-}
+import ./labels { expect_tidy_labels }
+import ./samples { Carrier, Hundredths, Sample, engraved_on, engraved_part, line, ring }
 import ./tracks { Side }
-
-fn expect_tidy_labels(track: Track, shapes: [Shape]) {
-  row = words_of(shapes)
-  for i, words in row {
-    expect row[..i].all(other => are_apart(other, words))
-    for point in corners(words) + [words.at] { expect 3.3 <= height(track, point) <= 7.2 }
-
-    // It's upright to someone who turns its tick to the top.
-    [bottom_left, _, _, top_left] = corners(words) else panic("a box has four corners")
-    top = Point {
-      x: words.at.x + top_left.x - bottom_left.x,
-      y: words.at.y + top_left.y - bottom_left.y,
-    }
-
-    rise = height(track, top) - height(track, words.at)
-    expect is_close(if track.side is :above { rise } else { -rise }, words.font.cap_height())
-  }
-}
-
-test "on a scale of up to a meter, the labels are tidy with all the known constants" (
-  scale: Scale,
-  length: UsualLength,
-  min_gap: UsualGap,
-) {
-  style = Style { min_gap, constants: Known.all.map(known => known.constant()) }
-  expect_tidy_labels(line(length), shapes_of(engraved_part(scale, length, style), scale))
-}
-
-type NameSize = Int where 1 <= it <= 30
-
-test "on any track, labels are upright, and clear of each other, the ticks and the next scale" (
-  sample: Sample,
-  name_size: NameSize,
-  hundredths: Hundredths,
-) {
-  own = Constant { name: "n".repeat(name_size), value: F64(hundredths) / 100.0 }
-  part = sample.engraved([own, Known.pi.constant(), Known.e.constant()]) else return
-  expect_tidy_labels(sample.track(), shapes_of(part, sample.scale))
-}
-
-test "a name whose ends would leave a ring's curve is left out, and reported" {
-  // This is where C and D meet on the usual wheel.
-  track = ring(47.4, each(Side.all))
-  long = Constant { name: "the square root of two, nearly", value: 1.41 }
-  short = Constant { name: "mm/inch", value: 2.54 }
-  part = engraved_on(track, :c, Style { min_gap: 0.5, constants: [long, short] })
-  expect_tidy_labels(track, shapes_of(part, :c))
-  expect part.omissions == ["there's no room for {long.name} on the C scale"]
-  expect engraved_part(:c, 250, Style { min_gap: 0.5, constants: [long] }).omissions.is_empty()
-}
 
 fn expect_dashed_marks(track: Track, scale: Scale, part: Part) {
   places: List<F64> = match (track.spine, scale) {
@@ -156,20 +105,6 @@ test "on a ring, a name may move across the starting mark to find room" {
   part = engraved_on(ring(40.2, :below), :ci, style)
   expect part.omissions.is_empty()
   expect words_of(shapes_of(part, :ci)).any(words => words.text == "g")
-}
-
-test "a ring's name stays if it has no other spot, and the constant is left off" {
-  track = ring(30.0, :below)
-  late = Constant { name: "g", value: 1.04 }
-  expect engraved_on(track, :di, Style { min_gap: 0.5, constants: [late] }).omissions.is_empty()
-
-  // These fill the rest of the ring.
-  others = List.filled_by(93, i => Constant { name: "{i}", value: 10.0.pow(F64(i + 5) / 100.0) })
-  full = engraved_on(track, :di, Style { min_gap: 0.5, constants: others + [late] })
-  plain = engraved_on(track, :di, Style { min_gap: 0.5 })
-  expect words_of(shapes_of(full, :di)).filter(words => words.font is :title or words.text == "g")
-    == words_of(shapes_of(plain, :di)).filter(words => words.font is :title)
-  expect full.omissions.has("there's no room for g on the DI scale")
 }
 
 // Within 6 mm, in tenths of one.

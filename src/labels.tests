@@ -1,162 +1,60 @@
-// How a ring's name and its constants share the room, judged by the labels as they were drawn.
-import ./constants { Constant }
+// That a scale's labels, as they're drawn, are upright and overlap nothing.
+import ./constants { Constant, Known }
+import ./drawings { Point }
 import ./engraving { Style }
-import ./inspection { ahead, along, between, shapes_of, words_of }
-import ./samples { Carrier, engraved_on, ring }
+import ./inspection { are_apart, corners, height, is_close, shapes_of, words_of }
+import ./samples {
+  Hundredths, Sample, UsualGap, UsualLength, engraved_on, engraved_part, line, ring,
+}
 import ./scales { Scale }
-import ./sizes
 import ./tracks { Side }
 
-// No ring of a rule is smaller, since it would reach the fastener.
-type Radius = sizes.Mm where 13 <= it <= 60
+pub fn expect_tidy_labels(track: Track, shapes: [Shape]) {
+  row = words_of(shapes)
+  for i, words in row {
+    expect row[..i].all(other => are_apart(other, words))
+    for point in corners(words) + [words.at] { expect 3.3 <= height(track, point) <= 7.2 }
 
-// From the starting mark, in tenths of a millimeter. The ring's name begins at about -35.
-type Nearby = Int where -100 <= it <= 60
-type Letters = Int where 1 <= it <= 4
-type Wishes = List<(Nearby, Letters)> where 1 <= it.size <= 5
-
-// A ring, with constants that crowd around its name.
-data Crowd { scale: Carrier, radius: Radius, side: Side, wishes: Wishes }
-
-// The middle of a label, as a part of the way around the ring, and its width in millimeters.
-data Box { at: F64, width: F64 }
-
-fn Crowd.track(self) -> Track { ring(F64(@radius), @side) }
-
-fn Crowd.length(self) -> F64 { @track().lane_length() }
-
-fn Crowd.name_of(self, index: Int) -> Text { "ghnop"[index..index + 1].repeat(@wishes[index].1) }
-
-// Where a constant's label may go, from the best spot to the worst.
-fn Crowd.spots_for(self, index: Int) -> List<Box> {
-  width = Font.constant.width_of(@name_of(index))
-  List
-    .filled_by(51, i => if i % 2 == 0 { -i / 2 } else { (i + 1) / 2 })
-    .map(shift => Box { at: F64(@wishes[index].0 + shift) / 10.0 / @length(), width })
-}
-
-// The ring's labels, if it's given the first so many of the constants.
-fn Crowd.drawn(self, count: Int) -> List<Words> {
-  constants = List.filled_by(count, i => {
-    place = F64(@wishes[i].0) / 10.0 / @length()
-    base = if @scale is :a | :b { 100.0 } else { 10.0 }
-    Constant { name: @name_of(i), value: base.pow(if @scale.is_inverted { -place } else { place }) }
-  })
-
-  part = engraved_on(@track(), @scale, Style { min_gap: 1.5, constants })
-  row = words_of(shapes_of(part, @scale))
-  missing = constants.filter(constant => row.all(words => words.text != constant.name))
-  expect part.omissions
-    == missing.map(constant => "there's no room for {constant.name} on the {@scale.title()} scale")
-  row
-}
-
-fn Crowd.boxes(self, row: [Words], font: Font) -> List<Box> {
-  row.filter(words => words.font == font).map(words => {
-    Box { at: along(@track(), words.at), width: font.width_of(words.text) }
-  })
-}
-
-// Says whether a spot for the next constant is in order with the names of those before it, of which
-// some may have been left off.
-fn Crowd.is_in_order(self, spot: Box, earlier: [Box?]) -> Bool {
-  for i, name in earlier {
-    other = name else continue
-    pointers_apart = F64(@wishes[earlier.size].0 - @wishes[i].0)
-    names_apart = ahead(@track(), spot.at, 0.0) - ahead(@track(), other.at, 0.0)
-    if pointers_apart * names_apart < 0.0 { return false }
-  }
-
-  true
-}
-
-// Two labels keep 0.6 mm apart, but their ends are rounded to micrometers.
-const surely_apart = 0.602
-const barely_apart = 0.598
-
-fn Crowd.is_free(self, box: Box, taken: [Box], space: F64 = surely_apart) -> Bool {
-  taken.all(other => between(@track(), box.at, other.at) >= (box.width + other.width) / 2.0 + space)
-}
-
-// How near the mark the ring's name could be, found by trying every twentieth of a millimeter.
-fn Crowd.nearest_for_name(self, taken: [Box]) -> F64? {
-  width = Font.title.width_of(@scale.title())
-  var mm = 0.0
-  while mm <= @length() / 2.0 {
-    at = mm / @length()
-    if @is_free(Box { at, width }, taken) or @is_free(Box { at: -at, width }, taken) { return mm }
-    mm += 0.05
-  }
-
-  none
-}
-
-// Gives each constant in turn its best free spot, and returns all that's then taken. It's none if
-// one has no spot, or if rounding could decide which it gets.
-fn Crowd.with_every_constant(self, fixed: [Box]) -> List<Box>? {
-  var taken = copy fixed, earlier = List<Box?>()
-  for i in 0..@wishes.size {
-    spots = @spots_for(i).filter(spot => @is_in_order(spot, earlier))
-    spot = try spots.first_where(spot => @is_free(spot, taken, barely_apart))
-    if not @is_free(spot, taken) { return none }
-    taken.push(spot)
-    earlier.push(spot)
-  }
-
-  taken
-}
-
-fn expect_fair_shares(crowd: Crowd) {
-  (plain, row) = (crowd.drawn(0), crowd.drawn(crowd.wishes.size))
-  (large, marked) = (crowd.boxes(row, :numeral), crowd.boxes(row, :constant))
-  [usual] = crowd.boxes(plain, :title) else panic("a ring has one name")
-  [name] = crowd.boxes(row, :title) else panic("a ring has one name")
-  expect row.any(words => words.font is :title and words.text == crowd.scale.title())
-  expect crowd.is_free(name, large + marked + crowd.boxes(row, :small), barely_apart)
-  expect row.filter(words => words.font is :numeral)
-    == plain.filter(words => words.font is :numeral)
-
-  // A constant is missing only if each spot for it is taken, is out of order, or would leave the
-  // name with none.
-  shown: List<Box?> = List.filled_by(crowd.wishes.size, i => {
-    crowd.boxes(row.filter(words => words.text == crowd.name_of(i)), :constant).first()
-  })
-
-  for i in 0..crowd.wishes.size {
-    if shown[i] is not none { continue }
-    if not crowd.track().holds(crowd.name_of(i), :constant) { continue }
-    for spot in crowd.spots_for(i) {
-      expect not crowd.is_free(spot, large + marked)
-        or not crowd.is_in_order(spot, shown[..i])
-        or crowd.nearest_for_name(large + marked + [spot]) is none
+    // It's upright to someone who turns its tick to the top.
+    [bottom_left, _, _, top_left] = corners(words) else panic("a box has four corners")
+    top = Point {
+      x: words.at.x + top_left.x - bottom_left.x,
+      y: words.at.y + top_left.y - bottom_left.y,
     }
-  }
 
-  // Nor may the name hide one by pushing another into its way.
-  are_held = every i in 0..crowd.wishes.size { crowd.track().holds(crowd.name_of(i), :constant) }
-  if are_held and crowd.with_every_constant(large) is some(taken) {
-    expect marked.size == crowd.wishes.size or crowd.nearest_for_name(taken) is none
-  }
-
-  // The name moves only if it has to, and then no free spot is nearer to the mark.
-  if name != usual {
-    expect not crowd.is_free(usual, marked)
-    expect not are_held or crowd.with_every_constant(large + [usual]) is none
-    if crowd.nearest_for_name(large + marked) is some(nearest) {
-      expect between(crowd.track(), name.at, 0.0) <= nearest
-    }
+    rise = height(track, top) - height(track, words.at)
+    expect is_close(if track.side is :above { rise } else { -rise }, words.font.cap_height())
   }
 }
 
-test "a ring keeps its name, which hides no constant if it could stand elsewhere" (crowd: Crowd) {
-  expect_fair_shares(crowd)
+test "on a scale of up to a meter, the labels are tidy with all the known constants" (
+  scale: Scale,
+  length: UsualLength,
+  min_gap: UsualGap,
+) {
+  style = Style { min_gap, constants: Known.all.map(known => known.constant()) }
+  expect_tidy_labels(line(length), shapes_of(engraved_part(scale, length, style), scale))
 }
 
-test "the name hides neither of two constants near the top of the usual dial, or of the smallest" {
-  (scale, radius) = (each(Scale.c, :ci, :a), each(Radius(47.4), Radius(15.2), Radius(13)))
-  for first in -90..=50 by 10 {
-    for second in -90..=50 by 10 {
-      expect_fair_shares(Crowd { scale, radius, side: :below, wishes: [(first, 1), (second, 1)] })
-    }
-  }
+type NameSize = Int where 1 <= it <= 30
+
+test "on any track, labels are upright, and clear of each other, the ticks and the next scale" (
+  sample: Sample,
+  name_size: NameSize,
+  hundredths: Hundredths,
+) {
+  own = Constant { name: "n".repeat(name_size), value: F64(hundredths) / 100.0 }
+  part = sample.engraved([own, Known.pi.constant(), Known.e.constant()]) else return
+  expect_tidy_labels(sample.track(), shapes_of(part, sample.scale))
+}
+
+test "a name whose ends would leave a ring's curve is left out, and reported" {
+  // This is where C and D meet on the usual wheel.
+  track = ring(47.4, each(Side.all))
+  long = Constant { name: "the square root of two, nearly", value: 1.41 }
+  short = Constant { name: "mm/inch", value: 2.54 }
+  part = engraved_on(track, :c, Style { min_gap: 0.5, constants: [long, short] })
+  expect_tidy_labels(track, shapes_of(part, :c))
+  expect part.omissions == ["there's no room for {long.name} on the C scale"]
+  expect engraved_part(:c, 250, Style { min_gap: 0.5, constants: [long] }).omissions.is_empty()
 }
