@@ -16,6 +16,8 @@ pub type Carrier = Scale where it is :c | :d | :ci | :di | :a | :b
 // From 1 to just under 100, which is all of A, and twice over C.
 pub type Hundredths = Int where 100 <= it < 10_000
 
+pub type Digit = Int where 1 <= it <= 9
+
 pub fn line(length: Extent, side: Side = :above) -> Track {
   Track { spine: :line(Point { x: 0.0, y: 0.0 }, length), side, is_on_edge: false }
 }
