@@ -1,98 +1,20 @@
-// These tests run the real main on a simulated machine.
+// The command as a whole. Tests of one subject are beside its module, and use these helpers too.
 import server/scenarios { CommandResult, read_file, run_command, write_file }
+import ./printed { drawn_after, page, part_in, prose_in, prose_of, split_warning }
 import ./scales { Scale }
 
-fn with_tool(scene: fn()) { scenarios.run(main, autostart: false, scene) }
-
-test "scales lists each scale with its formula" with scenarios {
-  with_tool(() => {
-    lines = run_command("scales").stdout.lines().map(line => Text(line))
-    expect lines[0] == "C    x       multiplies and divides, with D"
-    expect lines[4] == "A    x²      squares of D"
-  })
-}
-
-test "an unknown command is refused" with scenarios {
-  with_tool(() => { expect run_command("abacus").exit_code == 2 })
-}
-
-test "stretches lists a scale's pattern" with scenarios {
-  with_tool(() => {
-    expect run_command("stretches C").stdout == """
-      from        to          step        divisions
-      1           2           0.01        100
-      2           4           0.02        100
-      4           10          0.05        120
-
-      """
-    expect run_command("stretches l --length 100 --gap 1").stdout.ends_with("0.01        100\n")
-  })
-}
-
-test "ticks measures from the starting mark, which is the high end of an inverted scale"
-    with scenarios {
-  with_tool(() => {
-    expect run_command("ticks D").stdout.contains("\n1.99        74.713\n2           75.257\n2.02 ")
-    expect run_command("ticks CI").stdout.ends_with("\n10          0.000\n")
-  })
-}
-
-test "a listing has a row for each tick or stretch, by rising value" with scenarios {
-  with_tool(() => {
-    ticks = run_command("ticks CI -l 100 -g 4")
-    expect ticks.exit_code == 0 and ticks.stdout == """
-      value       mm
-      1           100.000
-      1.2         92.082
-      1.4         85.387
-      1.6         79.588
-      1.8         74.473
-      2           69.897
-      2.5         60.206
-      3           52.288
-      3.5         45.593
-      4           39.794
-      4.5         34.679
-      5           30.103
-      6           22.185
-      7           15.490
-      8           9.691
-      9           4.576
-      10          0.000
-
-      """
-
-    stretches = run_command("stretches S")
-    expect stretches.exit_code == 0 and stretches.stdout == """
-      from        to          step        divisions
-      5.8         10          0.05        84
-      10          20          0.1         100
-      20          30          0.2         50
-      30          60          0.5         60
-      60          70          1           10
-      70          80          2           5
-      80          90          10          1
-
-      """
-  })
-}
+// Runs a scene in which commands start the real main, on a simulated machine.
+pub fn with_tool(scene: fn()) { scenarios.run(main, autostart: false, scene) }
 
 // What the command says when it refuses a command line.
-fn refusal_of(arguments: Str) -> Text {
+pub fn refusal_of(arguments: Str) -> Text {
   result = run_command(arguments)
   expect result.exit_code == 2 and result.stdout == ""
   result.stderr
 }
 
-test "a scale that's unknown, or a size that's out of range, is refused" with scenarios {
-  with_tool(() => {
-    expect refusal_of("ticks Q").contains("has to be a scale")
-    expect refusal_of("ticks C --length 0").contains("has to be above 0")
-    expect refusal_of("ticks C --length 10000.001").contains("at most 10000 mm")
-    expect refusal_of("ticks C --gap 0.199").contains("has to be from 0.2")
-    expect refusal_of("ticks C --length 5 --gap 6")
-      .contains("the C scale is too short for that gap")
-  })
+test "an unknown command is refused" with scenarios {
+  with_tool(() => { expect run_command("abacus").exit_code == 2 })
 }
 
 test "straight prints an SVG at its true size, or saves the same one" with scenarios {
@@ -105,68 +27,11 @@ test "straight prints an SVG at its true size, or saves the same one" with scena
   })
 }
 
-test "a rule needs a fixed scale and a sliding one" with scenarios {
-  with_tool(() => {
-    expect refusal_of("straight --slide none").contains("--slide needs a scale")
-    expect refusal_of("straight --top none --bottom none")
-      .contains("--top or --bottom needs a scale")
-    expect refusal_of("straight --top K,,A").contains("--top has to be scales")
-  })
-}
-
 test "a refused rule saves nothing, and a file that can't be saved is reported" with scenarios {
   with_tool(() => {
     expect refusal_of("straight --length 1 -o rule.svg").contains("too short")
     expect read_file("rule.svg") is none
     expect run_command("straight -o missing/rule.svg").exit_code == 1
-  })
-}
-
-test "circular draws a base of the given diameter, and a dial" with scenarios {
-  with_tool(() => {
-    printed = run_command("circular --diameter 100 --base D --dial C").stdout
-    expect printed.contains(`<circle class="cut" cx="50" cy="50" r="50" `)
-    expect printed.contains(`<circle class="cut" cx="41.8" cy="41.8" r="41.8" `)
-    expect refusal_of("circular --dial none").contains("--dial needs a scale")
-    expect refusal_of("circular -d 99.9")
-      == "sliderule: that many scales need a --diameter of at least 100 mm\n"
-  })
-}
-
-// The scales in the order that they're drawn.
-fn scales_drawn(arguments: Str) -> Text {
-  run_command(arguments).stdout
-    .lines()
-    .filter_map(line => line.strip_prefix(`<g class="scale `)?.trim_suffix(`">`))
-    .join(" ")
-}
-
-test "a wheel of 100 mm has all six scales, even without --paper" with scenarios {
-  with_tool(() => {
-    expect run_command("circular -d 100 -o small.svg") == CommandResult {}
-    expect read_file("small.svg") == run_command("circular -d 100").stdout
-    expect scales_drawn("circular -d 100") == "D A L C CI S"
-  })
-}
-
-test "each option puts its scales on its own part, in the order given" with scenarios {
-  with_tool(() => {
-    // Each flap and each disc is drawn from its edge away, and the bottom flap is first.
-    straight = "straight -l 100 --top K,A --slide B,C --bottom D,L"
-    expect scales_drawn("{straight} -p body") == "D L A K"
-    expect scales_drawn("{straight} -p slide") == "B C"
-    expect scales_drawn("circular --base K,D --dial C,S -p base") == "D K"
-    expect scales_drawn("circular --base K,D --dial C,S -p dial") == "C S"
-  })
-}
-
-test "a 500 mm C scale is numbered by .05 from 1 to 2" with scenarios {
-  with_tool(() => {
-    expect run_command("straight -l 500 --slide C -p slide -o long.svg") == CommandResult {}
-
-    // Small numerals are drawn last, after the constants.
-    expect prose_in(read_file("long.svg") else panic("it was saved"))
-      .contains(" π e .05 .1 .15 .2 .25 .3 .35 .4 .45 .5 .55 .6 .65 .7 .75 .8 .85 .9 .95 .1 .2 ")
   })
 }
 
@@ -265,13 +130,6 @@ test "one printed name with two values is refused" with scenarios {
   })
 }
 
-test "a repeated option keeps its last value" with scenarios {
-  with_tool(() => {
-    expect run_command("straight -l 100 -c g=1,g=2 --top K -c g=3 --top A")
-      == run_command("straight -l 100 -c g=3 --top A")
-  })
-}
-
 // Ways to ask for a constant. Those with the same `value` stand for the same number.
 table Wish    | argument: Str         | printed: Str | value: Int {
   pi          | "pi"                  | "π"          | 1
@@ -322,13 +180,6 @@ test "the guide tells how to multiply only on a rule that has C and D" with scen
   })
 }
 
-// All the text on a sheet, so that a sentence can be found wherever its lines break.
-fn prose_of(arguments: Str) -> Text { prose_in(run_command(arguments).stdout) }
-
-fn prose_in(sheet: Str) -> Text {
-  sheet.lines().filter_map(line => (try line.strip_suffix("</text>")).cut('>').1).join(" ")
-}
-
 test "the guide goes on to say what to do with a product over 10" with scenarios {
   with_tool(() => {
     expect prose_of("straight").contains(
@@ -339,49 +190,6 @@ test "the guide goes on to say what to do with a product over 10" with scenarios
     )
     expect not prose_of("straight --slide B").contains("the reading")
     expect not prose_of("circular --dial B").contains("the reading")
-  })
-}
-
-fn dashed_marks(arguments: Str) -> Int {
-  run_command(arguments).stdout
-    .lines()
-    .count(line => line.contains(`"tick"`) and line.contains("dasharray"))
-}
-
-test "only the marks without a numeral are dashed, and the listings don't show it" with scenarios {
-  with_tool(() => {
-    expect dashed_marks("straight") == 1
-    expect dashed_marks("circular -c g=9.81") == 0
-    expect dashed_marks("straight --slide T,ST,LL3,C --part slide") == 4
-    expect run_command("stretches T -l 100 -g 2.5").stdout == """
-      from        to          step        divisions
-      6.5         9           0.5         5
-      9           10          1           1
-      10          40          2           15
-      40          45          5           1
-
-      """
-  })
-}
-
-test "the usual rules fit on a sheet of A4" with scenarios {
-  with_tool(() => {
-    expect run_command("straight").stdout.contains(`width="290mm" height="199.1mm"`)
-    expect run_command("circular").stdout.contains(`width="150mm" height="272.1mm"`)
-  })
-}
-
-test "parts can be drawn by themselves, for a rule that's too large for one sheet" with scenarios {
-  with_tool(() => {
-    expect run_command("circular -d 190 --part base").stdout
-      .contains(`width="200mm" height="211.7mm"`)
-    printed = run_command("straight -p slide -p cursor").stdout
-    expect printed.count("<g id=") == 3
-      and printed.contains(`id="bar"`)
-      and printed.contains(`id="slide"`)
-      and printed.contains(`id="cursor"`)
-    expect refusal_of("circular --part slide")
-      == "sliderule: --part has to be one of base, dial, cursor, guide\n"
   })
 }
 
@@ -405,13 +213,6 @@ test "a sheet has the guide's bar, or else one of its own" with scenarios {
 
     expect refusal_of("straight -p bar").contains("--part has to be")
   })
-}
-
-// A page that was saved. Every page has one bar.
-fn page(name: Str) -> Text {
-  source = read_file(name) else panic("it was saved")
-  expect source.count(`id="bar"`) == 1 and prose_in(source).count("this bar") == 1
-  source
 }
 
 test "a class set of the usual rule is one file, to print many times" with scenarios {
@@ -439,10 +240,6 @@ test "a page tells a browser its paper and that it needs no margins, and a plain
     expect page("class-1.svg").contains(`<style>@page { size: 297mm 210mm; margin: 0 }</style>`)
     expect not run_command("straight").stdout.contains("<style")
   })
-}
-
-fn split_warning(size: Str) -> Text {
-  "sliderule: parts were split to fit the paper. They'd fit whole at a {size} mm\n"
 }
 
 test "the usual rule is split for US Letter" with scenarios {
@@ -716,14 +513,6 @@ test "copies and pieces don't repeat a warning" with scenarios {
       == once + split_warning("--length of 233")
   })
 }
-
-// What a sheet draws for one of its parts, or for one of its scales.
-fn drawn_after(source: Str, opening: Str, ending: Str) -> Text {
-  rest = source.cut_text(opening).1 else panic("it's on the sheet")
-  (rest.cut('\n').1 else panic("a group has lines")).cut_text(ending).0
-}
-
-fn part_in(source: Str, name: Str) -> Text { drawn_after(source, "<g id=\"{name}\"", "<g id=") }
 
 test "a rule that's twice as large has the same ticks, twice as thick, and the same guide"
     with scenarios {

@@ -1,7 +1,10 @@
 // Which ticks get a numeral, and that each is read as its tick's value.
+import server/scenarios { CommandResult, read_file, run_command }
 import ./drawings { Part, Words }
 import ./engraving { Style }
 import ./inspection { is_at, shapes_of, ticks_in, words_of }
+import ./main { with_tool }
+import ./printed { prose_in }
 import ./samples {
   Sample, UsualGap, UsualLength, engraved, engraved_on, engraved_part, line, read_out, ring,
   rising_numerals,
@@ -115,4 +118,14 @@ test "K leaves out a bare digit if there was no room for its power of ten" {
     length = sizes.Mm.units(250 * quarters)
     expect_true_numerals(line(length), :k, engraved_part(:k, length, Style { min_gap: 0.2 }))
   }
+}
+
+test "a 500 mm C scale is numbered by .05 from 1 to 2" with scenarios {
+  with_tool(() => {
+    expect run_command("straight -l 500 --slide C -p slide -o long.svg") == CommandResult {}
+
+    // Small numerals are drawn last, after the constants.
+    expect prose_in(read_file("long.svg") else panic("it was saved"))
+      .contains(" π e .05 .1 .15 .2 .25 .3 .35 .4 .45 .5 .55 .6 .65 .7 .75 .8 .85 .9 .95 .1 .2 ")
+  })
 }
