@@ -1,10 +1,12 @@
 // Where constants are marked on a scale, and when one is left off. pointers.tests has their order,
 // and titles.tests how they share a ring with its title.
+import server/scenarios { run_command }
 import ./constants { Known }
 import ./drawings { Font }
 import ./engraving { Style }
 import ./inspection { along, between, height, is_at, is_close, lines_of, shapes_of, words_of }
 import ./labels { expect_tidy_labels }
+import ./main { with_tool }
 import ./samples { Carrier, Digit, Hundredths, Sample, engraved_on, engraved_part, ring }
 import ./tracks { Side }
 
@@ -109,4 +111,12 @@ test "a constant is left off only if every spot within 2.5 mm of it is taken" (
       between(track, spot, along(track, words.at)) < widths / 2.0 + 0.602
     })
   }
+}
+
+test "a rule is still made if a constant has no room, with a warning" with scenarios {
+  with_tool(() => {
+    result = run_command("straight -l 40 --top A --slide C --bottom none -c pi")
+    expect result.exit_code == 0 and result.stdout.ends_with("</svg>\n")
+    expect result.stderr.starts_with("sliderule: there's no room for π on the A scale\n")
+  })
 }

@@ -1,3 +1,6 @@
+import server/scenarios { CommandResult, read_file, run_command }
+import ./main { refusal_of, with_tool }
+
 test "a list of constants is read, and written back" {
   list = ConstantList.read("pi, g = 9.81,radian") else panic("it's a list")
   expect list.constants.map(constant => constant.name) == ["π", "g", "R"]
@@ -43,4 +46,74 @@ test "names are compared as they're printed" {
   expect marked_of("mm  in=2.54,mm in=25.4") fails :two_values("mm in")
   expect marked_of("e,e=2.718") fails :two_values("e")
   expect marked_of("pi,pi=3,g=9.81,G=6.674") == "pi,pi=3,g=9.81,G=6.674"
+}
+
+test "π and e are marked unless other constants are asked for, whose names are escaped"
+    with scenarios {
+  with_tool(() => {
+    usual = run_command("straight")
+    expect usual.stdout.count(">π<") == 5 and usual.stdout.count(">e<") == 5 and usual.stderr == ""
+    expect run_command("circular").stderr == ""
+    expect not run_command("straight --constants none").stdout.contains("pointer")
+    expect run_command("circular --constants '<&=1.25'").stdout.contains(">&lt;&amp;<")
+    expect refusal_of("straight --constants g=0").contains("--constants has to be")
+  })
+}
+
+test "a constant that's given twice counts once" with scenarios {
+  with_tool(() => {
+    expect run_command("straight -c pi,e,pi -o twice.svg") == CommandResult {}
+    expect read_file("twice.svg") == run_command("straight -c pi,e").stdout
+  })
+}
+
+test "one printed name with two values is refused" with scenarios {
+  with_tool(() => {
+    expect refusal_of("straight -c radian,R=8.314 -o clash.svg").contains(" R two values")
+    expect refusal_of("circular -c g=9.81,pi,g=32.2 -o clash.svg").contains(" g two values")
+    expect read_file("clash.svg") is none
+  })
+}
+
+// Ways to ask for a constant. Those with the same `value` stand for the same number.
+table Wish    | argument: Str         | printed: Str | value: Int {
+  pi          | "pi"                  | "π"          | 1
+  pi_in_full  | "π=3.141592653589793" | "π"          | 1
+  pi_renamed  | "p=3.141592653589793" | "p"          | 1
+  radian      | "radian"              | "R"          | 2
+  gas         | "R=8.314"             | "R"          | 3
+  g           | "g=9.81"              | "g"          | 4
+  g_respelled | " g = 981e-2"         | "g"          | 4
+  g_tenfold   | "g=98.1"              | "g"          | 5
+  capital_g   | "G=6.674"             | "G"          | 6
+}
+
+type Wishes = List<Wish> where 1 <= it.size <= 5
+
+test "however constants are repeated, a scale shows each once or has one warning for it" (
+  wishes: Wishes,
+  is_round: Bool,
+) with scenarios {
+  with_tool(() => {
+    rule = if is_round {
+      "circular -d 80 --base D --dial C -p dial"
+    } else {
+      "straight -l 100 --top none --bottom D --slide C -p slide"
+    }
+
+    result = run_command("{rule} -g 2 -c '{wishes.map(wish => wish.argument).join(",")}'")
+    if wishes.any(a => wishes.any(b => a.printed == b.printed and a.value != b.value)) {
+      expect result.exit_code == 2 and result.stdout == "" and result.stderr.contains("two values")
+      return
+    }
+
+    var firsts = List<Wish>()
+    for wish in wishes {
+      expect result.stdout.count(">{wish.printed}<") + result.stderr.count("for {wish.printed} on")
+        == 1
+      if firsts.all(first => first.printed != wish.printed) { firsts.push(wish) }
+    }
+
+    expect result == run_command("{rule} -g 2 -c '{firsts.map(wish => wish.argument).join(",")}'")
+  })
 }

@@ -1,9 +1,12 @@
+import server/scenarios { CommandResult, read_file, run_command }
 import ./circular
 import ./engraving { Style }
 import ./inspection { corners, is_close, lines_of, words_of }
 import ./kits { Kit }
-import ./straight
+import ./main { refusal_of, with_tool }
+import ./printed { page, part_in, prose_in, prose_of, split_warning }
 import ./sizes
+import ./straight
 
 type Width = Int where 1 <= it <= 400
 
@@ -98,4 +101,69 @@ test "a student who follows the guide gets the product of any two numbers" (a: F
 
   expect product_by(guide.with_bar(), is_round, F64(a) / 100.0, F64(b) / 100.0) is some(product)
     and is_close(product, F64(a * b) / 10_000.0)
+}
+
+test "the guide tells how to multiply only on a rule that has C and D" with scenarios {
+  with_tool(() => {
+    expect run_command("circular").stdout.contains("multiply,")
+    expect not run_command("circular --dial B").stdout.contains("multiply,")
+  })
+}
+
+test "the guide goes on to say what to do with a product over 10" with scenarios {
+  with_tool(() => {
+    expect prose_of("straight").contains(
+      "at the other number on C. If that is past the end of D, start with 10 on C instead of 1, and multiply the reading by 10. Print"
+    )
+    expect prose_of("circular").contains(
+      "at the other number on C. If you reach or pass 1 on D on the way, going clockwise, multiply the reading by 10. Print"
+    )
+    expect not prose_of("straight --slide B").contains("the reading")
+    expect not prose_of("circular --dial B").contains("the reading")
+  })
+}
+
+test "a sheet has the guide's bar, or else one of its own" with scenarios {
+  with_tool(() => {
+    for (arguments, size) in [
+      ("straight --slide T,ST,LL3,C --part slide", "290 80.3"),
+      ("circular -d 190 --part cursor", "60 128.7"),
+      // There's room beside the cursor, so this sheet doesn't grow.
+      ("straight -p slide -p cursor", "290 84.6"),
+    ] {
+      expect run_command("{arguments} -o part.svg") == CommandResult {}
+      sheet = read_file("part.svg") else panic("it was saved")
+      expect sheet.count(">Print at 100%: this bar is 50 mm long.<") == 1
+      expect sheet.contains("viewBox=\"0 0 {size}\"")
+    }
+
+    for arguments in ["straight", "circular", "straight -p slide -p guide"] {
+      expect prose_of(arguments).count("Print at 100%") == 1
+    }
+
+    expect refusal_of("straight -p bar").contains("--part has to be")
+  })
+}
+
+test "a class set of guides has one bar to a page, and nothing about joining" with scenarios {
+  with_tool(() => {
+    full_page = List.filled(14, "guide").join(", ")
+    expect run_command("circular -p guide --paper a4 --copies 30 -o guides.svg") == CommandResult {
+      stdout: "guides-1.svg x2: {full_page}\nguides-2.svg x1: guide, guide\nsheets: 3, portrait\n",
+    }
+
+    expect not (page("guides-1.svg") + page("guides-2.svg")).contains("First join")
+  })
+}
+
+test "the guide comes after a split part that's chosen with it, and says how to join it"
+    with scenarios {
+  with_tool(() => {
+    expect run_command("straight -p guide -p slide --paper letter -o spare.svg") == CommandResult {
+      stdout: "spare-1.svg x1: slide 1/2, slide 2/2, guide\nsheets: 1, portrait\n",
+      stderr: split_warning("--length of 233"),
+    }
+
+    expect prose_in(part_in(page("spare-1.svg"), "guide")).starts_with("First join the pieces")
+  })
 }

@@ -1,6 +1,6 @@
 // The command as a whole. Tests of one subject are beside its module, and use these helpers too.
 import server/scenarios { CommandResult, read_file, run_command, write_file }
-import ./printed { drawn_after, page, part_in, prose_in, prose_of, split_warning }
+import ./printed { drawn_after, page, part_in, prose_in, split_warning }
 import ./scales { Scale }
 
 // Runs a scene in which commands start the real main, on a simulated machine.
@@ -32,186 +32,6 @@ test "a refused rule saves nothing, and a file that can't be saved is reported" 
     expect refusal_of("straight --length 1 -o rule.svg").contains("too short")
     expect read_file("rule.svg") is none
     expect run_command("straight -o missing/rule.svg").exit_code == 1
-  })
-}
-
-test "π and e are marked unless other constants are asked for, whose names are escaped"
-    with scenarios {
-  with_tool(() => {
-    usual = run_command("straight")
-    expect usual.stdout.count(">π<") == 5 and usual.stdout.count(">e<") == 5 and usual.stderr == ""
-    expect run_command("circular").stderr == ""
-    expect not run_command("straight --constants none").stdout.contains("pointer")
-    expect run_command("circular --constants '<&=1.25'").stdout.contains(">&lt;&amp;<")
-    expect refusal_of("straight --constants g=0").contains("--constants has to be")
-  })
-}
-
-test "a rule is still made if a constant has no room, with a warning" with scenarios {
-  with_tool(() => {
-    result = run_command("straight -l 40 --top A --slide C --bottom none -c pi")
-    expect result.exit_code == 0 and result.stdout.ends_with("</svg>\n")
-    expect result.stderr.starts_with("sliderule: there's no room for π on the A scale\n")
-  })
-}
-
-test "of two close constants, the later is left off where its name would be out of order"
-    with scenarios {
-  with_tool(() => {
-    expect run_command("straight -l 303 -c c=2.84,g=2.86 -o close.svg") == CommandResult {
-      stderr: """
-        sliderule: there's no room for g on the A scale
-        sliderule: there's no room for g on the B scale
-
-        """,
-    }
-
-    sheet = read_file("close.svg") else panic("it was saved")
-    expect ["A", "B", "C", "CI", "D"].map(scale => names_on(sheet, scale))
-      == ["c", "c", "c g", "g c", "c g"]
-
-    expect run_command("straight -l 303 -c g=2.86,c=2.84 -o close.svg") == CommandResult {}
-    reordered = read_file("close.svg") else panic("it was saved")
-    expect ["A", "B", "C", "CI", "D"].map(scale => names_on(reordered, scale))
-      == ["c g", "c g", "c g", "g c", "c g"]
-  })
-}
-
-test "two constants on either side of a wheel's starting mark don't stop it being saved"
-    with scenarios {
-  with_tool(() => {
-    result = run_command("circular -c a=10.03,b=9.99 -o top.svg")
-    expect result.exit_code == 0 and result.stdout == ""
-    wheel = read_file("top.svg") else panic("it was saved")
-    for name in ["a", "b"] {
-      expect wheel.count(">{name}<") == 3 and result.stderr.contains("for {name} on the A scale")
-    }
-  })
-}
-
-// The names of a straight scale's constants, from left to right.
-fn names_on(sheet: Str, scale: Str) -> Text {
-  drawn_after(sheet, "<g class=\"scale {scale}\"", "</g>")
-    .lines()
-    .filter(line => line.contains(`fill="#1545b0"`))
-    .sorted_by(line => line.split('"').get(1)?.to_float() else panic("x comes first"))
-    .filter_map(line => line.trim_suffix("</text>").cut('>').1)
-    .join(" ")
-}
-
-test "the help's own constant is on all four of the usual wheel's rings that carry constants"
-    with scenarios {
-  with_tool(() => {
-    expect run_command("circular -c g=9.81 -o wheel.svg") == CommandResult {}
-    wheel = read_file("wheel.svg") else panic("it was saved")
-    expect wheel.count(">g<") == 4
-
-    // Only the names that were in its way have moved.
-    plain = run_command("circular -c none").stdout
-    names = wheel.lines().filter(line => line.contains("bold"))
-    expect names.size == 6
-    expect names.filter(line => not plain.contains(line)).filter_map(line => line.cut('>').1)
-      == ["D</text>", "C</text>"]
-  })
-}
-
-test "a constant that's given twice counts once" with scenarios {
-  with_tool(() => {
-    expect run_command("straight -c pi,e,pi -o twice.svg") == CommandResult {}
-    expect read_file("twice.svg") == run_command("straight -c pi,e").stdout
-  })
-}
-
-test "one printed name with two values is refused" with scenarios {
-  with_tool(() => {
-    expect refusal_of("straight -c radian,R=8.314 -o clash.svg").contains(" R two values")
-    expect refusal_of("circular -c g=9.81,pi,g=32.2 -o clash.svg").contains(" g two values")
-    expect read_file("clash.svg") is none
-  })
-}
-
-// Ways to ask for a constant. Those with the same `value` stand for the same number.
-table Wish    | argument: Str         | printed: Str | value: Int {
-  pi          | "pi"                  | "π"          | 1
-  pi_in_full  | "π=3.141592653589793" | "π"          | 1
-  pi_renamed  | "p=3.141592653589793" | "p"          | 1
-  radian      | "radian"              | "R"          | 2
-  gas         | "R=8.314"             | "R"          | 3
-  g           | "g=9.81"              | "g"          | 4
-  g_respelled | " g = 981e-2"         | "g"          | 4
-  g_tenfold   | "g=98.1"              | "g"          | 5
-  capital_g   | "G=6.674"             | "G"          | 6
-}
-
-type Wishes = List<Wish> where 1 <= it.size <= 5
-
-test "however constants are repeated, a scale shows each once or has one warning for it" (
-  wishes: Wishes,
-  is_round: Bool,
-) with scenarios {
-  with_tool(() => {
-    rule = if is_round {
-      "circular -d 80 --base D --dial C -p dial"
-    } else {
-      "straight -l 100 --top none --bottom D --slide C -p slide"
-    }
-
-    result = run_command("{rule} -g 2 -c '{wishes.map(wish => wish.argument).join(",")}'")
-    if wishes.any(a => wishes.any(b => a.printed == b.printed and a.value != b.value)) {
-      expect result.exit_code == 2 and result.stdout == "" and result.stderr.contains("two values")
-      return
-    }
-
-    var firsts = List<Wish>()
-    for wish in wishes {
-      expect result.stdout.count(">{wish.printed}<") + result.stderr.count("for {wish.printed} on")
-        == 1
-      if firsts.all(first => first.printed != wish.printed) { firsts.push(wish) }
-    }
-
-    expect result == run_command("{rule} -g 2 -c '{firsts.map(wish => wish.argument).join(",")}'")
-  })
-}
-
-test "the guide tells how to multiply only on a rule that has C and D" with scenarios {
-  with_tool(() => {
-    expect run_command("circular").stdout.contains("multiply,")
-    expect not run_command("circular --dial B").stdout.contains("multiply,")
-  })
-}
-
-test "the guide goes on to say what to do with a product over 10" with scenarios {
-  with_tool(() => {
-    expect prose_of("straight").contains(
-      "at the other number on C. If that is past the end of D, start with 10 on C instead of 1, and multiply the reading by 10. Print"
-    )
-    expect prose_of("circular").contains(
-      "at the other number on C. If you reach or pass 1 on D on the way, going clockwise, multiply the reading by 10. Print"
-    )
-    expect not prose_of("straight --slide B").contains("the reading")
-    expect not prose_of("circular --dial B").contains("the reading")
-  })
-}
-
-test "a sheet has the guide's bar, or else one of its own" with scenarios {
-  with_tool(() => {
-    for (arguments, size) in [
-      ("straight --slide T,ST,LL3,C --part slide", "290 80.3"),
-      ("circular -d 190 --part cursor", "60 128.7"),
-      // There's room beside the cursor, so this sheet doesn't grow.
-      ("straight -p slide -p cursor", "290 84.6"),
-    ] {
-      expect run_command("{arguments} -o part.svg") == CommandResult {}
-      sheet = read_file("part.svg") else panic("it was saved")
-      expect sheet.count(">Print at 100%: this bar is 50 mm long.<") == 1
-      expect sheet.contains("viewBox=\"0 0 {size}\"")
-    }
-
-    for arguments in ["straight", "circular", "straight -p slide -p guide"] {
-      expect prose_of(arguments).count("Print at 100%") == 1
-    }
-
-    expect refusal_of("straight -p bar").contains("--part has to be")
   })
 }
 
@@ -333,29 +153,6 @@ test "spare slides that fill the room exactly aren't split" with scenarios {
 
     expect page("spare-1.svg").count(`id="slide`) == 3
       and page("spare-2.svg").count(`id="slide`) == 1
-  })
-}
-
-test "a class set of guides has one bar to a page, and nothing about joining" with scenarios {
-  with_tool(() => {
-    full_page = List.filled(14, "guide").join(", ")
-    expect run_command("circular -p guide --paper a4 --copies 30 -o guides.svg") == CommandResult {
-      stdout: "guides-1.svg x2: {full_page}\nguides-2.svg x1: guide, guide\nsheets: 3, portrait\n",
-    }
-
-    expect not (page("guides-1.svg") + page("guides-2.svg")).contains("First join")
-  })
-}
-
-test "the guide comes after a split part that's chosen with it, and says how to join it"
-    with scenarios {
-  with_tool(() => {
-    expect run_command("straight -p guide -p slide --paper letter -o spare.svg") == CommandResult {
-      stdout: "spare-1.svg x1: slide 1/2, slide 2/2, guide\nsheets: 1, portrait\n",
-      stderr: split_warning("--length of 233"),
-    }
-
-    expect prose_in(part_in(page("spare-1.svg"), "guide")).starts_with("First join the pieces")
   })
 }
 

@@ -1,8 +1,11 @@
 // That constants' names are drawn in the order of their pointers.
+import server/scenarios { CommandResult, read_file, run_command }
 import ./constants { Constant }
 import ./drawings { Point, Shape }
 import ./engraving { Style }
 import ./inspection { ahead, along, lines_of, shapes_of, words_of }
+import ./main { with_tool }
+import ./printed { drawn_after }
 import ./samples { Carrier, Digit, Sample, engraved_on, line, ring }
 import ./tracks { Track }
 
@@ -80,4 +83,48 @@ test "two constants at the very same place both get room" {
   part = engraved_on(track, :d, Style { min_gap: 0.5, constants })
   expect part.omissions.is_empty()
   expect_orderly_pointers(track, shapes_of(part, :d))
+}
+
+// The names of a straight scale's constants, from left to right.
+fn names_on(sheet: Str, scale: Str) -> Text {
+  drawn_after(sheet, "<g class=\"scale {scale}\"", "</g>")
+    .lines()
+    .filter(line => line.contains(`fill="#1545b0"`))
+    .sorted_by(line => line.split('"').get(1)?.to_float() else panic("x comes first"))
+    .filter_map(line => line.trim_suffix("</text>").cut('>').1)
+    .join(" ")
+}
+
+test "of two close constants, the later is left off where its name would be out of order"
+    with scenarios {
+  with_tool(() => {
+    expect run_command("straight -l 303 -c c=2.84,g=2.86 -o close.svg") == CommandResult {
+      stderr: """
+        sliderule: there's no room for g on the A scale
+        sliderule: there's no room for g on the B scale
+
+        """,
+    }
+
+    sheet = read_file("close.svg") else panic("it was saved")
+    expect ["A", "B", "C", "CI", "D"].map(scale => names_on(sheet, scale))
+      == ["c", "c", "c g", "g c", "c g"]
+
+    expect run_command("straight -l 303 -c g=2.86,c=2.84 -o close.svg") == CommandResult {}
+    reordered = read_file("close.svg") else panic("it was saved")
+    expect ["A", "B", "C", "CI", "D"].map(scale => names_on(reordered, scale))
+      == ["c g", "c g", "c g", "g c", "c g"]
+  })
+}
+
+test "two constants on either side of a wheel's starting mark don't stop it being saved"
+    with scenarios {
+  with_tool(() => {
+    result = run_command("circular -c a=10.03,b=9.99 -o top.svg")
+    expect result.exit_code == 0 and result.stdout == ""
+    wheel = read_file("top.svg") else panic("it was saved")
+    for name in ["a", "b"] {
+      expect wheel.count(">{name}<") == 3 and result.stderr.contains("for {name} on the A scale")
+    }
+  })
 }

@@ -1,8 +1,10 @@
 // How a ring's title and its constants share the room, judged by the labels as they were drawn.
+import server/scenarios { CommandResult, read_file, run_command }
 import ./constants { Constant }
 import ./drawings { Font, Words }
 import ./engraving { Style }
 import ./inspection { ahead, along, between, shapes_of, words_of }
+import ./main { with_tool }
 import ./samples { Carrier, engraved_on, ring }
 import ./scales { Scale }
 import ./sizes
@@ -174,4 +176,20 @@ test "a ring's title stays if it has no other spot, and the constant is left off
   expect words_of(shapes_of(full, :di)).filter(words => words.font is :title or words.text == "g")
     == words_of(shapes_of(plain, :di)).filter(words => words.font is :title)
   expect full.omissions.has("there's no room for g on the DI scale")
+}
+
+test "the help's own constant is on all four of the usual wheel's rings that carry constants"
+    with scenarios {
+  with_tool(() => {
+    expect run_command("circular -c g=9.81 -o wheel.svg") == CommandResult {}
+    wheel = read_file("wheel.svg") else panic("it was saved")
+    expect wheel.count(">g<") == 4
+
+    // Only the titles that were in its way have moved.
+    plain = run_command("circular -c none").stdout
+    titles = wheel.lines().filter(line => line.contains("bold"))
+    expect titles.size == 6
+    expect titles.filter(line => not plain.contains(line)).filter_map(line => line.cut('>').1)
+      == ["D</text>", "C</text>"]
+  })
 }
