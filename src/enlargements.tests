@@ -1,7 +1,10 @@
+import server/scenarios { CommandResult, read_file, run_command }
 import ./circular
 import ./constants { Known }
 import ./engraving { Style }
 import ./inspection { distance, is_close, lines_of, points_of, shapes_of, ticks_of }
+import ./main { refusal_of, with_tool }
+import ./printed { drawn_after, page, part_in }
 import ./scales { Scale }
 import ./sizes
 import ./straight
@@ -104,4 +107,94 @@ test "a dashed mark at an edge loses just its first dash, so the others don't mo
   (foot, tip) = lines_of(shapes_of(plain, :st), :dashed_tick)[0]
   (new_foot, new_tip) = lines_of(shapes_of(copied, :st), :dashed_tick)[0]
   expect is_close(distance(foot, new_foot), 0.75) and new_tip == tip
+}
+
+test "a rule that's twice as large has the same ticks, twice as thick, and the same guide"
+    with scenarios {
+  with_tool(() => {
+    expect run_command("straight --enlarge 2 -o double.svg") == CommandResult {}
+    source = read_file("double.svg") else panic("it was saved")
+
+    // The body is 560 by 180.8 mm.
+    expect part_in(source, "body").contains(`class="cut" d="M-2 180.8L562 180.8"`)
+    d = drawn_after(source, `<g class="scale D"`, "</g>")
+    ticks = d.lines().filter(line => line.contains(`class="tick"`))
+    expect ticks.size == 321 and ticks.all(line => line.contains(`stroke-width="0.3"`))
+    expect ticks[0].contains("M30 -0.8L30 6.6") and ticks[1].contains("M530 -0.8L530 6.6")
+    expect d.contains(`font-size="5.4" fill="#000">2<`)
+    expect part_in(source, "guide") == part_in(run_command("straight").stdout, "guide")
+  })
+}
+
+test "--enlarge 1 changes nothing" with scenarios {
+  with_tool(() => {
+    rule = each("straight", "circular")
+    expect run_command("{rule} --enlarge 1") == run_command(rule)
+  })
+}
+
+test "a wheel that's twice as large fits on A3, and takes the same fastener" with scenarios {
+  with_tool(() => {
+    expect run_command("circular --enlarge 2 --paper a3 -o demo.svg") == CommandResult {
+      stdout: "demo-1.svg x1: base\ndemo-2.svg x1: dial, cursor, guide\nsheets: 2, portrait\n",
+    }
+
+    source = page("demo-1.svg") + page("demo-2.svg")
+    for (name, edge, center) in [
+      ("base", `cx="140" cy="140" r="140" `, `cx="140" cy="140"`),
+      ("dial", `cx="94.8" cy="94.8" r="94.8" `, `cx="94.8" cy="94.8"`),
+      ("cursor", `d="M30 0L30 164" `, `cx="12" cy="152"`),
+    ] {
+      expect part_in(source, name).contains("class=\"cut\" {edge}")
+      expect part_in(source, name).contains("class=\"cut\" {center} r=\"1.5\" ")
+    }
+  })
+}
+
+test "an enlarged base is split at its new size, and 48 mm is too small to suggest" with scenarios {
+  with_tool(() => {
+    expect run_command("circular --enlarge 4 --part base --paper a4 -o wall") == CommandResult {
+      stdout: List.filled_by(9, i => "wall-{i + 1}.svg x1: base {i + 1}/9\n").join("")
+        + "sheets: 9, portrait\n",
+      stderr: "sliderule: parts were split to fit the paper\n",
+    }
+
+    middle = page("wall-5.svg")
+    expect middle.contains(`<rect x="0" y="0" width="193.333" height="193.333"/>`)
+    expect middle.contains(`class="join" d="M5 -1L5 -2.6" stroke="#0a7a30" stroke-width="0.2"`)
+    expect middle.contains(`font-size="2" fill="#777">base 5/9<`)
+  })
+}
+
+test "enlarging doesn't save a rule from a refusal, or a constant from being left off"
+    with scenarios {
+  with_tool(() => {
+    expect refusal_of("circular -d 99.9 --enlarge 2 -o small.svg").contains("at least 100 mm")
+    expect read_file("small.svg") is none
+    for rule in ["straight -l 1", "straight -g 20", "straight -l 40 -c pi"] {
+      warnings = run_command(rule).stderr
+      expect warnings != "" and run_command("{rule} --enlarge 10").stderr == warnings
+    }
+  })
+}
+
+test "a bad --enlarge is refused by name, as is one that makes a rule over 10 m" with scenarios {
+  with_tool(() => {
+    for (arguments, words) in [
+      ("straight --enlarge 1.5", "--enlarge"),
+      ("straight --enlarge 0", "--enlarge: has to be from 1 to 10"),
+      ("circular --enlarge -2", "--enlarge: has to be from 1 to 10"),
+      ("circular --enlarge 11", "--enlarge: has to be from 1 to 10"),
+      ("ticks C --enlarge 2", "--enlarge"),
+      ("straight -l 2501 --enlarge 4", "--enlarge takes the length over 10000 mm"),
+      ("circular -d 3333.334 --enlarge 3 --paper a4", "--enlarge takes the diameter over 10000 mm"),
+    ] {
+      expect refusal_of("{arguments} -o rule.svg").contains(words)
+      expect read_file("rule.svg") is none and read_file("rule-1.svg") is none
+    }
+
+    for rule in ["straight -l 2500 --enlarge 4", "circular -d 1000 --enlarge 10"] {
+      expect run_command("{rule} -g 20 -p cursor -o rule.svg") == CommandResult {}
+    }
+  })
 }
