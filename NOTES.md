@@ -27,23 +27,26 @@
 ## Other rules
 
 ### Sizes
-- A length or a diameter is at most 10 m, and the gap is at least 0.2 mm, since a tick is 0.15 mm wide.
-  Sizes have at most three decimal places.
+- A length or a diameter is at most 10 m, even once it's enlarged, and the gap is at least 0.2 mm,
+  since a tick is 0.15 mm wide. Sizes have at most three decimal places.
 - A rule is refused if a scale's round numbers can't be joined by stretches at that gap (which takes
   a gap of over 2.6% of the scale), if a scale has no room for the numerals at its ends, or if its
   rings would come within 5.8 mm of the center. All of that is measured before enlarging.
 - Tick heights and text sizes are the same at any length or diameter.
 - At any `--enlarge`, cutting guides stop 2 mm outside a card, and the feet of ticks at most 0.8 mm
-  outside it, or outside a disc's square. The line of the fastener's hole thickens, and its cross grows.
+  outside it, or outside a disc's square. The guide doesn't grow. The fastener's hole keeps its 3 mm,
+  but its line thickens and its cross grows.
 
 ### Ticks and marks
 - A stretch begins and ends at round numbers, or at the last tick before an end that isn't one. The
+  ticks run out at least to the first and last round numbers, unless those would crowd a mark. The
   pattern may change where there's no numeral.
 - The ticks inside a stretch are multiples of its step, or round numbers. So twos may go 1, 3, 5 on
-  C, but not 9, 11, 13 on T. A stretch whose finest subdivision would break that isn't used.
-- The gap is measured between the middles of ticks, which may be exactly that far apart. On a ring it's
-  a straight line, at the radius of the innermost end of any tick, so C and D on one wheel may break at
-  different values.
+  C, but not 9, 11, 13 on T. A stretch whose finest subdivision would break that isn't used. A
+  round number is never passed over for ticks that are less round.
+- The gap is measured between the middles of ticks, which may be exactly that far apart. On a straight
+  scale it's rounded up to a billionth of the length. On a ring it's a straight line, at the radius of
+  the innermost end of any tick, so C and D on one wheel may break at different values.
 - A starting or end mark is at its true place, and is a tick too only where its value is an exact
   decimal. A dashed one has at least three dashes, and has ink at the baseline and at its full height.
 - A ring starts at the top and runs clockwise. Its two ends share one mark, which has the low end's
@@ -55,10 +58,12 @@
 - Small numerals come in whole rows between two large ones, by the finest ones or fives that have room.
   Each tick of a row, up to that large one, needs 5 mm from the one before, and 2 mm more than the width
   of what's written at it, taken at the small size. So K's `2` for 200 counts as one digit.
-- A ring's title, such as CI, moves only if a constant would otherwise be left off, even by way of
-  another constant that it pushed aside. It goes to the free spot nearest the mark, on either side, and
-  small numerals give way to it, but large ones don't. If it has no other spot it stays, and the
-  constant is left off.
+- A ring's title, such as CI, stands just before its starting mark. It moves only if a constant would
+  otherwise be left off, even by way of another constant that it pushed aside. It goes to the free spot
+  nearest the mark, on either side, and small numerals give way to it, but large ones don't. If it has
+  no other spot it stays, and the constant is left off.
+- Labels are upright beside their ticks. Text is taken to be as tall as its capitals, so the tail of a
+  g may touch its pointer.
 - On a ring, a label also has no room if it's so long that its ends would reach the tallest ticks or
   the next scale. On the usual wheel's dial, that allows a constant's name of about eight letters.
 - The back of a straight rule lists its scales, if the rule is long enough for that.
@@ -70,9 +75,10 @@
   there, even across a ring's starting mark. Two at the very same place may stand either way round.
 - If a rule has two of one scale, each that lacks a constant gets a warning, which doesn't say which
   it is.
-- Names are compared as they're printed, so `radian` is R, case counts, and a run of spaces is one
-  space. Values are compared as numbers, so 9.81 and 98.1 are two. Like any other bad `--constants`, a
-  name with two values is refused by the listings too.
+- A constant that's listed twice counts once, at its first place. Names are compared as they're printed,
+  so `radian` is R, case counts, and a run of spaces is one space. Values are compared as numbers, so
+  9.81 and 98.1 are two. Like any other bad `--constants`, a name with two values is refused by the
+  listings too.
 
 ### Sheets and pages
 - Without `--paper`, a sheet without the guide gets the bar with the words "Print at 100%: this bar is
@@ -85,21 +91,25 @@
   part is split, the guide begins with how to join pieces.
 - Parts go in their usual order, copy after copy, in rows from the top left, 6 mm apart, and are never
   turned. Each goes beside the last if it fits there both ways, else on a new row, else on a new page.
-  Pages that hold the same are one file, numbered by first use.
+  Pages that hold the same are one file, numbered by first use. A rule that would take over 100 files
+  is refused.
 - Pages are all portrait or all landscape: whichever gives fewer parts and pieces, then fewer sheets,
-  and then portrait.
+  and then portrait. Each tells a browser its size, which way up it is, and that it needs no margins.
 - A part's pieces are a grid, and are equal to within a micrometer. A blank piece of a large disc is
   printed too. Join marks start 1 mm outside a piece, beyond the feet of any ticks, and its label is
   centered below it.
-- The size that the warning suggests is the largest in whole millimeters at which the chosen parts fit,
-  either way up. If the command would be refused at that size, even for a part that wasn't chosen, the
-  warning gives none. A size at which a constant is left off is still given.
+- The size that the warning suggests is one to ask for with the same `--enlarge`. It's the largest in
+  whole millimeters at which the chosen parts fit, either way up. If the command would be refused at
+  that size, even for a part that wasn't chosen, the warning gives none. A size at which a constant is
+  left off is still given.
 
 ### Options and files
-- A paper's name may be in either case.
+- A repeated option, such as `-c` or `--top`, keeps only its last value. Only `--part` adds up.
+- `--copies` needs `--paper`, which needs `-o`. A paper's name may be in either case.
 - Only a final `.svg`, in lower case, is dropped from `-o`, so `-o rule.v2` writes rule.v2-1.svg.
   `-o .svg` keeps its whole name. With `--paper`, an `-o` that ends in a slash, or whose last name is
   `.` or `..`, is refused.
-- If a page can't be saved, later pages' names aren't looked up.
-- A folder or a link, even a broken one, takes a later page's name just as a file does. The warning of
-  those names comes after the others, and escapes line breaks and bytes that aren't text.
+- If a page can't be saved, those before it stay, and later pages' names aren't looked up.
+- If anything has the name of a later page, up to page 100, one warning names it, and it's left as it
+  is. A folder or a link, even a broken one, counts just as a file does. That warning comes after the
+  others, and escapes line breaks and bytes that aren't text.
