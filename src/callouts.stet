@@ -49,7 +49,7 @@ fn Callout.is_shown(self) -> Bool { @distance is not none }
 
 // A pointer starts above the short ticks, so that it isn't counted as one of them. Its top bends
 // toward the name, which may have had to move aside.
-pub fn Callout.pointer(self, track: Track) -> List<Shape> {
+pub fn Callout.pointer_shapes(self, track: Track) -> List<Shape> {
   distance = @distance else return []
   along = tracks.fraction(@place)
   bend = track.point(along, 3.0)

@@ -23,7 +23,7 @@ pub fn engrave(edit part: Part, scale: Scale, track: Track, style: Style) {
   var shapes = mark_strokes(lettering.marks, track)
   shapes.append(tick_strokes(scale, graduation.ticks, tick_grades, track))
   if not track.is_on_edge { shapes.push(track.spine_shape()) }
-  for callout in lettering.callouts { shapes.append(callout.pointer(track)) }
+  for callout in lettering.callouts { shapes.append(callout.pointer_shapes(track)) }
   shapes.extend(lettering.labels.shapes)
 
   part.shapes.push(:group("scale {scale.title()}", shapes))
